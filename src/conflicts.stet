@@ -1,0 +1,60 @@
+// Decides which of the edits to one score counts.
+import ./edits { Edit, head }
+
+// `losers` conflict with `winner`: nobody who changed this score had seen them.
+pub data Score { winner: Edit, losers: List<Edit> }
+
+// An edit stands until someone who has seen it edits the same score.
+pub spec fn stands(change: Edit, rivals: [Edit]) -> Bool {
+  every rival in rivals {
+    not (change.author < rival.seen.size and rival.seen[change.author] > change.seen[change.author])
+  }
+}
+
+// The lowest wins: the head judge's tablet, then the tablet of the judge whose score it is, and
+// then the others in the order that they're listed.
+pub fn precedence(change: Edit) -> Int {
+  if change.author == head { -1 } else if change.author == change.judge { 0 } else { change.author }
+}
+
+// The head judge is never overruled, and a judge's own entry only by the head judge.
+pub proof fn authority_decides(a: Edit, b: Edit) {
+  require a.judge == b.judge, a.author != b.author
+
+  claim precedence(a) != precedence(b)
+  claim if a.author == head { precedence(a) < precedence(b) }
+  claim if a.author == a.judge and b.author != head { precedence(a) < precedence(b) }
+}
+
+fn standing(rivals: [Edit]) -> List<Edit> {
+  claim every change in result { rivals.has(change) and stands(change, rivals) }
+  claim every change in rivals {
+    if stands(change, rivals) { result.has(change) }
+  }
+
+  // What replaces an edit is usually just after it, so a search from the end stops early.
+  rivals.filter(change => rivals.find_last_where(rival => change.is_within(rival.seen)) is none)
+}
+
+// `rivals` are all the edits to one score.
+pub fn resolve(rivals: [Edit]) -> Score? {
+  // Every edit that stands is either the winner or shown as a loser.
+  claim every change in rivals {
+    if stands(change, rivals) {
+      result is some(score) and (score.winner == change or score.losers.has(change))
+    }
+  }
+
+  // A value that someone has corrected never comes back.
+  claim if result is some(score) { rivals.has(score.winner) and stands(score.winner, rivals) }
+  claim if result is some(score) {
+    every loser in score.losers {
+      rivals.has(loser) and stands(loser, rivals) and precedence(score.winner) <= precedence(loser)
+    }
+  }
+
+  var losers = standing(rivals)
+  best = try losers.find_min_by(change => precedence(change))
+  winner = losers.remove(best)
+  Score { winner, losers }
+}
