@@ -1,0 +1,54 @@
+// Ranks entrants by their total scores in a given set of edits.
+import ./conflicts { Score }
+import ./edits { Edit, EntrantId }
+
+// `scores` has an item for each judge, which is none if that score hasn't been entered.
+pub data Card { entrant: EntrantId, scores: List<Score?>, total: i128 }
+
+pub data Row { place: Int, card: Card }
+
+pub type Ranking = List<Row>
+
+fn points_of(score: Score?) -> i128 {
+  if score is some(entered) { entered.winner.points } else { 0 }
+}
+
+fn card_for(entrant: EntrantId, counted: [Edit], judge_count: Size) -> Card {
+  claim result.entrant == entrant and result.scores.size == judge_count
+  claim result.total
+    == result.scores.sum(score => if score is some(entered) { entered.winner.points } else { 0 })
+
+  own = counted.filter(change => change.entrant == entrant)
+  scores = List.filled_by(
+    judge_count,
+    judge => conflicts.resolve(own.filter(change => change.judge == judge)),
+  )
+  Card { entrant, total: scores.sum(score => points_of(score)), scores }
+}
+
+// Entrants who tie share a place, as in 1, 1, 3, and stay in the order that they were listed.
+pub fn rank(counted: [Edit], judge_count: Size, entrant_count: Size) -> Ranking {
+  // Nobody is left out, or listed twice.
+  claim result.size == entrant_count
+  claim every entrant in 0..entrant_count { result.any(row => row.card.entrant == entrant) }
+
+  // A total is the sum of the winning scores beside it.
+  claim every row in result {
+    row.card.total == row.card.scores.sum(score => if score is some(entered) {
+      entered.winner.points
+    } else {
+      0
+    })
+  }
+
+  // An entrant's place is one more than the number who scored higher, and the best come first.
+  claim every row in result {
+    row.place == 1 + result.count(other => other.card.total > row.card.total)
+  }
+
+  claim every i in 1..result.size { result[i - 1].card.total >= result[i].card.total }
+
+  var cards = List.filled_by(entrant_count, entrant => card_for(entrant, counted, judge_count))
+  cards.sort_with((a, b) => a.total > b.total)
+  cards.map(card => Row { place: 1 + cards.count(other => other.total > card.total), card })
+}
