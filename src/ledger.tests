@@ -1,0 +1,42 @@
+fn entry(author: Size, seen: Vector, points: Int) -> Edit {
+  require author < seen.size
+
+  Edit { author, seen, judge: author, entrant: 0, points }
+}
+
+test "an edit is added once, and only after all that its author had seen" {
+  first = entry(1, [0, 0], 5)
+  second = entry(0, [0, 1], 6)
+  var ledger = Ledger.new(2, 1)
+  expect not ledger.add_edit(second)
+  expect not ledger.add_edit(entry(1, [0, 1], 7))
+  expect ledger.add_edit(first)
+  expect not ledger.add_edit(first)
+  expect ledger.add_edit(second)
+  expect ledger.vector() == [1, 1]
+}
+
+test "an edit from a different contest isn't added" {
+  var ledger = Ledger.new(2, 1)
+  expect not ledger.add_edit(entry(2, [0, 0, 0], 5))
+  expect not ledger.add_edit(Edit { ..entry(0, [0, 0], 5), entrant: 1 })
+}
+
+type Three = Size where it < 3
+type Action = enter(Three) | catch_up(Three, Three)
+
+test "one batch brings a ledger up to date with another" (actions: List<Action>) {
+  var ledgers = List.filled(3, Ledger.new(3, 1))
+  for action in actions {
+    match action {
+      :enter(author) => expect ledgers[author].add_edit(entry(author, ledgers[author].vector(), 1))
+      :catch_up(to, from) => {
+        for change in ledgers[from].edits_beyond(ledgers[to].vector()) {
+          expect ledgers[to].add_edit(change)
+        }
+
+        expect holds(ledgers[to].logs, ledgers[from].vector())
+      }
+    }
+  }
+}
