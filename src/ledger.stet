@@ -1,23 +1,50 @@
 // What one tablet holds. It only ever grows.
+part proofs/ledger
+
+import ./cuts { included, is_sealable }
 import ./edits { Edit, Vector }
+import ./ranking { Ranking }
 
 // Each tablet's edits, in the order that it made them.
 pub type Logs = List<List<Edit>>
 
-pub type Ledger { pub readonly entrant_count: Size, pub readonly logs: Logs }
+// `position` is how many seals the head judge made before this one. A seal doesn't carry its
+// ranking, since that follows from the cut.
+pub data Seal { position: Size, name: Text, cut: Vector }
+
+pub type Ledger {
+  pub readonly entrant_count: Size,
+  pub readonly logs: Logs,
+  pub readonly seals: List<Seal> = [],
+}
   // No edit is held twice, or without the ones that its author made before it.
   claim every author, log in @logs {
     every position, change in log {
       change.author == author and change.seen.size == @logs.size and change.position() == position
     }
   }
-  // No edit is lost or altered.
+  // No seal is held with anything missing from its cut.
+  claim every seal in @seals { is_sealable(@logs, seal.cut) }
+  // A name is sealed only once.
+  claim every j in 0..@seals.size {
+    every i in 0..j { @seals[i].name != @seals[j].name }
+  }
+  // No edit or seal is lost or altered.
+  claim every method { (old @seals).is_prefix_of(@seals) }
   claim every method {
     extends(@logs, old @logs) and @entrant_count == old @entrant_count
   }
 
 pub spec fn extends(later: [List<Edit>], earlier: [List<Edit>]) -> Bool {
   later.size == earlier.size and every author, log in earlier { log.is_prefix_of(later[author]) }
+}
+
+pub spec fn agree(a: [List<Edit>], b: [List<Edit>]) -> Bool {
+  a.size == b.size and every author in 0..a.size {
+    every position in 0..min(a[author].size, b[author].size) {
+      a[author][position] == b[author][position]
+    }
+  }
 }
 
 // Whether the logs have every edit that `vector` stands for.
@@ -45,8 +72,64 @@ pub fn Ledger.add_edit(edit self, change: Edit) -> Bool {
 
   if not holds(@logs, change.seen) or change.entrant >= @entrant_count { return false }
   if change.position() != @logs[change.author].size { return false }
+  spec earlier = @logs
   @logs[change.author].push(change)
+  prove every seal in @seals { is_sealable(@logs, seal.cut) } by {
+    same_edits_included(earlier, @logs, seal.cut)
+  }
+
   true
+}
+
+// Returns false for a repeat, and for a seal that has come before an earlier seal or its own edits.
+pub fn Ledger.add_seal(edit self, seal: Seal) -> Bool {
+  claim result
+    == (seal.position == old @seals.size
+      and is_sealable(@logs, seal.cut)
+      and every held in old @seals { held.name != seal.name })
+  claim @seals == if result { old @seals + [seal] } else { old @seals }
+  claim @logs == old @logs
+
+  if seal.position != @seals.size or @seal_named(seal.name) is not none { return false }
+  if seal.cut.size != @logs.size or not cuts.gaps(@logs, seal.cut).is_empty() { return false }
+  @seals.push(seal)
+  true
+}
+
+pub fn Ledger.seal_named(self, name: Str) -> read Seal? {
+  @seals.first_where(seal => seal.name == name)
+}
+
+pub fn Ledger.ranking_at(self, cut: [Size]) -> Ranking {
+  require cut.size == @logs.size
+
+  ranking.rank(cuts.edits_within(@logs, cut), @logs.size, @entrant_count)
+}
+
+pub fn Ledger.sealed_ranking(self, name: Str) -> Ranking? {
+  seal = try @seal_named(name)
+  @ranking_at(seal.cut)
+}
+
+// The `require` lines are what every method of a Ledger is claimed to keep.
+pub proof fn sealed_ranking_never_changes(earlier: Ledger, later: Ledger, name: Str) {
+  require extends(later.logs, earlier.logs), earlier.seals.is_prefix_of(later.seals)
+  require later.entrant_count == earlier.entrant_count
+  claim if earlier.sealed_ranking(name) is some(sealed) { later.sealed_ranking(name) == sealed }
+
+  if earlier.seal_named(name) is some(seal) {
+    same_edits_included(earlier.logs, later.logs, seal.cut)
+  }
+}
+
+// Two tablets may each hold edits that the other lacks. It's enough that they never hold different
+// edits under the same author and position.
+pub proof fn same_seal_same_ranking(a: Ledger, b: Ledger, seal: Seal) {
+  require a.seals.has(seal), b.seals.has(seal)
+  require agree(a.logs, b.logs), a.entrant_count == b.entrant_count
+  claim a.sealed_ranking(seal.name) is some(sealed) and b.sealed_ranking(seal.name) == sealed
+
+  same_edits_included(a.logs, b.logs, seal.cut)
 }
 
 // The edits that a tablet at `vector` lacks, in an order in which it can add them all.

@@ -40,3 +40,26 @@ test "one batch brings a ledger up to date with another" (actions: List<Action>)
     }
   }
 }
+
+test "a seal waits for its edits and for the seals before it, and a name is used once" {
+  heat = Seal { position: 0, name: "heat", cut: [0, 1] }
+  final = Seal { position: 1, name: "final", cut: [0, 0] }
+  var ledger = Ledger.new(2, 1)
+  expect not ledger.add_seal(heat) and not ledger.add_seal(final)
+  expect ledger.add_edit(entry(1, [0, 0], 5))
+  expect ledger.add_seal(heat)
+  expect not ledger.add_seal(heat)
+  expect not ledger.add_seal(Seal { ..final, name: "heat" })
+  expect not ledger.add_seal(Seal { ..final, cut: [0] })
+  expect ledger.add_seal(final)
+}
+
+test "a later correction changes the standings, and not the sealed ranking" {
+  var ledger = Ledger.new(2, 1)
+  expect ledger.add_edit(entry(1, [0, 0], 5))
+  expect ledger.sealed_ranking("final") is none
+  expect ledger.add_seal(Seal { position: 0, name: "final", cut: [0, 1] })
+  expect ledger.add_edit(entry(1, [0, 1], 9))
+  expect ledger.ranking_at(ledger.vector())[0].card.total == 9
+  expect ledger.sealed_ranking("final") is some(rows) and rows[0].card.total == 5
+}
