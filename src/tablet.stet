@@ -1,0 +1,131 @@
+// The rules that each tablet follows. A tablet reaches no disk, network or clock itself: each call
+// returns what to save and what to send.
+import ./cuts { Gap, is_sealable }
+import ./edits { Edit, EntrantId, TabletId, Vector, head }
+import ./ledger { Ledger, Seal }
+
+// A tablet's saved state is a journal of these, and they're also what tablets swap.
+pub type Record = scored(Edit) | sealed(Seal)
+
+pub type Message =
+  | have(vector: Vector, seal_count: Size)  // Asks for whatever else the receiver holds.
+  | news(List<Record>)
+
+pub data Envelope { from: TabletId, to: TabletId, message: Message }
+
+// All of `save` has to be saved, in order, before anything is sent or confirmed to the judge.
+// Otherwise a restarted tablet could give a second edit the position of one that others hold.
+pub data Effects { save: List<Record> = [], send: List<Envelope> = [] }
+
+pub type Refusal = not_head | name_taken(cut: Vector) | incomplete(List<Gap>)
+
+pub type Tablet { pub readonly id: TabletId, pub readonly ledger: Ledger, last_asked: TabletId }
+  claim @id < @ledger.logs.size
+  // Whatever a tablet is told or asked to do, it keeps its edits and seals as they are.
+  claim every method {
+    ledger.extends(@ledger.logs, old @ledger.logs)
+      and (old @ledger.seals).is_prefix_of(@ledger.seals)
+      and @ledger.entrant_count == old @ledger.entrant_count
+  }
+
+// Starts a tablet from all that it has saved, which is nothing the first time.
+pub fn Tablet.start(
+  id: TabletId,
+  tablet_count: Size,
+  entrant_count: Size,
+  journal: [Record],
+) -> Tablet {
+  require id < tablet_count
+
+  var tablet = Tablet { id, ledger: Ledger.new(tablet_count, entrant_count), last_asked: id }
+  for record in journal {
+    if not tablet.add(record) {
+      panic("a journal has only what was added before, in that order")
+    }
+  }
+
+  tablet
+}
+
+pub fn Tablet.enter_score(edit self, judge: TabletId, entrant: EntrantId, points: Int) -> Effects {
+  require judge < @ledger.logs.size, entrant < @ledger.entrant_count
+  claim result.save is [:scored(change)]
+    and change == Edit { author: @id, seen: (old @ledger).vector(), judge, entrant, points }
+    and @ledger.logs[@id] == (old @ledger.logs)[@id] + [change]
+
+  @publish(:scored(Edit { author: @id, seen: @ledger.vector(), judge, entrant, points }))
+}
+
+pub fn Tablet.seal(edit self, name: Str, cut: [Size]) -> Effects {
+  require cut.size == @ledger.logs.size
+  claim succeeds
+    == (@id == head
+      and (every held in old @ledger.seals { held.name != name })
+      and is_sealable(old @ledger.logs, cut))
+  claim if fails { self == old self }
+  claim if succeeds {
+    result.save is [:sealed(made)]
+      and made.name == name
+      and made.cut == cut
+      and @ledger.seals == old @ledger.seals + [made]
+  }
+
+  if @id != head { fail Refusal.not_head }
+  if @ledger.seal_named(name) is some(held) { fail Refusal.name_taken(held.cut) }
+  gaps = cuts.gaps(@ledger.logs, cut)
+  if not gaps.is_empty() { fail Refusal.incomplete(gaps) }
+  @publish(:sealed(Seal { position: @ledger.seals.size, name, cut }))
+}
+
+// Asks the next tablet in turn for news. Asking for ever is what makes up for lost messages.
+pub fn Tablet.tick(edit self) -> Effects {
+  @last_asked = (@last_asked + 1) % @ledger.logs.size
+  if @last_asked == @id { return Effects {} }
+  message = Message.have(@ledger.vector(), @ledger.seals.size)
+  Effects { send: [Envelope { from: @id, to: @last_asked, message }] }
+}
+
+pub fn Tablet.receive(edit self, from: TabletId, message: Message) -> Effects {
+  match message {
+    :have(vector, seal_count) => {
+      lacked = @records_beyond(vector, seal_count)
+      if lacked.is_empty() { return Effects {} }
+      Effects { send: [Envelope { from: @id, to: from, message: :news(lacked) }] }
+    }
+    :news(records) => {
+      // A record that has come too early is dropped, since a later `have` fetches it again.
+      var save = List<Record>()
+      for record in records {
+        if @add(record) { save.push(record) }
+      }
+
+      Effects { save }
+    }
+  }
+}
+
+fn Tablet.add(edit self, record: Record) -> Bool {
+  match record {
+    :scored(change) => @ledger.add_edit(change)
+    :sealed(seal) => @ledger.add_seal(seal)
+  }
+}
+
+// Adds a record that this tablet has just made, and tells all the others.
+fn Tablet.publish(edit self, record: Record) -> Effects {
+  if not @add(record) { panic("a tablet's own record depends only on what it holds") }
+  var send = List<Envelope>()
+  for to in 0..@ledger.logs.size {
+    if to != @id {
+      send.push(Envelope { from: @id, to, message: :news([record]) })
+    }
+  }
+
+  Effects { save: [record], send }
+}
+
+// The seals come last, since they need the edits.
+fn Tablet.records_beyond(self, vector: [Size], seal_count: Size) -> List<Record> {
+  @ledger.edits_beyond(vector).map(change => Record.scored(change))
+    + @ledger.seals.filter(seal => seal.position >= seal_count).map(seal => Record.sealed(seal))
+}
