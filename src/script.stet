@@ -1,0 +1,175 @@
+// Reads a script: who takes part in a contest, and then what happens, with one step on each line.
+import ./edits { EntrantId, TabletId, Vector }
+import ./network { Conditions, Delay, Percent }
+
+// The first judge is the head judge.
+pub data Roster { judges: List<Text>, entrants: List<Text> }
+
+pub type Step =
+  | score(on: TabletId, judge: TabletId, entrant: EntrantId, points: Int)
+  | seal(on: TabletId, name: Text, cut: Vector?)  // With no cut, it's all that the tablet holds.
+  | show(on: TabletId, seal: Text?)
+  | log(TabletId)
+  | network(Conditions)
+  | split(List<TabletId>)
+  | join(List<TabletId>)
+  | wait(ticks: Size)
+  | sync(max_ticks: Size)
+  | crash(on: TabletId, written: Size?)
+  | restart(TabletId)
+
+pub data Script { roster: Roster, steps: List<Step> }
+
+pub data Mistake { line_number: Int, message: Text }
+
+type Invalid { message: Text }
+
+pub const default_sync_ticks = 10_000
+
+table Keyword | usage: Str {
+  score       | "score TABLET ENTRANT POINTS [for JUDGE]"
+  seal        | "seal TABLET NAME [TABLET=COUNT...]"
+  show        | "show TABLET [SEAL]"
+  log         | "log TABLET"
+  network     | "network [loss=PERCENT] [repeat=PERCENT] [delay=TICKS]"
+  split       | "split TABLET..."
+  join        | "join TABLET..."
+  wait        | "wait TICKS"
+  sync        | "sync [TICKS]"
+  crash       | "crash TABLET [saving RECORDS]"
+  restart     | "restart TABLET"
+}
+
+pub fn parse(text: Str) -> Script {
+  var roster = Roster { judges: [], entrants: [] }, steps = List<Step>()
+  lines = text.trim_prefix("\u{feff}").lines()
+  for index, line in lines {
+    words = line.cut('#').0.words().list()
+    if words.is_empty() { continue }
+    {
+      if words.any(word => word.chars.any(c => c.is_unsafe_to_print())) {
+        fail Invalid { message: "it has a character that can't be shown" }
+      } else if roster.judges.is_empty() {
+        roster.judges = parse_names("judges", words)
+      } else if roster.entrants.is_empty() {
+        roster.entrants = parse_names("entrants", words)
+      } else {
+        steps.push(roster.parse_step(words))
+      }
+    } catch invalid {
+      fail Mistake { line_number: index + 1, message: invalid.message }
+    }
+  }
+
+  if roster.entrants.is_empty() {
+    fail Mistake { line_number: lines.size + 1, message: "expected the judges and the entrants" }
+  }
+
+  Script { roster, steps }
+}
+
+fn parse_names(keyword: Str, words: [Str]) -> List<Text> {
+  if words.size < 2 or words[0] != keyword {
+    fail Invalid { message: "expected {keyword} NAME..." }
+  }
+
+  var names = Set<Text>()
+  for name in words[1..] {
+    if name.has('=') {
+      fail Invalid { message: "the name {name} can't have an = in it" }
+    }
+
+    if not names.add(name) { fail Invalid { message: "{name} is listed twice" } }
+  }
+
+  names.keys()
+}
+
+fn Roster.parse_step(self, words: [Str]) -> Step {
+  keyword = Keyword.from_name(words[0]) else fail Invalid { message: "{words[0]} isn't a step" }
+  match (keyword, words[1..]) {
+    (:score, [on, entrant, points]) =>
+      :score(@judge(on), @judge(on), @entrant(entrant), parse_number(points))
+    (:score, [on, entrant, points, "for", judge]) =>
+      :score(@judge(on), @judge(judge), @entrant(entrant), parse_number(points))
+    (:seal, [on, name]) => :seal(@judge(on), parse_seal_name(name), none)
+    (:seal, [on, name, ..]) => :seal(@judge(on), parse_seal_name(name), @parse_cut(words[3..]))
+    (:show, [on]) => :show(@judge(on), none)
+    (:show, [on, name]) => :show(@judge(on), parse_seal_name(name))
+    (:log, [on]) => :log(@judge(on))
+    (:network, settings) => :network(parse_conditions(settings))
+    (:split, [_, ..]) => :split(words[1..].map(name => @judge(name)))
+    (:join, [_, ..]) => :join(words[1..].map(name => @judge(name)))
+    (:wait, [ticks]) => :wait(parse_count(ticks))
+    (:sync, []) => :sync(default_sync_ticks)
+    (:sync, [ticks]) => :sync(parse_count(ticks))
+    (:crash, [on]) => :crash(@judge(on), none)
+    (:crash, [on, "saving", written]) => :crash(@judge(on), parse_count(written))
+    (:restart, [on]) => :restart(@judge(on))
+    else => fail Invalid { message: "expected {keyword.usage}" }
+  }
+}
+
+fn Roster.judge(self, name: Str) -> TabletId {
+  @judges.find_where(judge => judge == name) else fail Invalid { message: "{name} isn't a judge" }
+}
+
+fn Roster.entrant(self, name: Str) -> EntrantId {
+  @entrants.find_where(entrant => entrant == name)
+    else fail Invalid { message: "{name} isn't an entrant" }
+}
+
+// Without this, a seal whose name was forgotten would take part of its cut as the name.
+fn parse_seal_name(word: Str) -> Text {
+  if word.has('=') {
+    fail Invalid { message: "expected the seal's name before {word}" }
+  }
+
+  word
+}
+
+fn Roster.parse_cut(self, words: [Str]) -> Vector {
+  var cut: Vector = List.filled(@judges.size, 0)
+  for name, count in parse_pairs(words) { cut[@judge(name)] = parse_count(count) }
+  cut
+}
+
+fn parse_conditions(words: [Str]) -> Conditions {
+  var conditions = Conditions {}
+  for name, value in parse_pairs(words) {
+    match name {
+      "loss" => conditions.loss = parse_percent(value)
+      "repeat" => conditions.repeat = parse_percent(value)
+      "delay" => {
+        conditions.max_delay = Delay.of(parse_number(value))
+          else fail Invalid { message: "the delay has to be at least 1" }
+      }
+      else => fail Invalid { message: "expected {Keyword.network.usage}" }
+    }
+  }
+
+  conditions
+}
+
+fn parse_pairs(words: [Str]) -> Map<Text, Text> {
+  var pairs = Map<Text, Text>()
+  for word in words {
+    (name, some(value)) = word.cut('=') else fail Invalid { message: "expected {word}=NUMBER" }
+    if pairs.has(name) { fail Invalid { message: "{name} is given twice" } }
+    pairs[name] = value
+  }
+
+  pairs
+}
+
+fn parse_number(word: Str) -> Int {
+  word.to_int() else fail Invalid { message: "'{word}' isn't a whole number of up to 64 bits" }
+}
+
+fn parse_count(word: Str) -> Size {
+  Size.of(parse_number(word)) else fail Invalid { message: "{word} isn't from 0 to 2^56" }
+}
+
+fn parse_percent(word: Str) -> Percent {
+  Percent.of(parse_number(word)) else fail Invalid { message: "{word} isn't from 0 to 100" }
+}
