@@ -1,0 +1,106 @@
+// Carries out a script's steps, and says what came of each.
+import ./edits { TabletId }
+import ./ledger { Ledger }
+import ./report
+import ./script { Roster, Step }
+import ./venue { Outcome, Venue }
+
+pub type Contest { pub readonly roster: Roster, pub readonly venue: Venue }
+
+pub fn Contest.new(take roster: Roster, seed: Int) -> Contest {
+  Contest { venue: Venue.new(roster.judges.size, roster.entrants.size, seed), roster }
+}
+
+// Returns the lines to print.
+pub fn Contest.perform(edit self, step: Step) -> List<Text> {
+  match step {
+    :score(on, judge, entrant, points) => {
+      outcome = @venue.enter_score(on, judge, entrant, points)
+      return [@outcome_text(on, "the score", outcome)]
+    }
+    :seal(on, name, cut) => {
+      running = @venue.devices[on].tablet else return [@down_text(on)]
+      outcome = @venue.seal(on, name, cut else running.ledger.vector())
+      return [@outcome_text(on, name, outcome)]
+    }
+    :show(on, name) => {
+      running = @venue.devices[on].tablet else return [@down_text(on)]
+      return @show(@roster.judges[on], running.ledger, name)
+    }
+    :log(on) => {
+      running = @venue.devices[on].tablet else return [@down_text(on)]
+      return @log(@roster.judges[on], running.ledger)
+    }
+    :restart(on) => {
+      @venue.restart(on)
+      records = @venue.devices[on].journal.size.with_noun("record", "records")
+      return ["{@roster.judges[on]} restarts from {records}"]
+    }
+    :wait(ticks) => {
+      were_up = @running()
+      for _ in 0..ticks { @venue.tick() }
+      return @crashes_among(were_up)
+    }
+    :sync(max_ticks) => {
+      were_up = @running()
+      verdict = if @venue.sync(max_ticks) { "in sync" } else { "still not in sync" }
+      return @crashes_among(were_up) + ["{verdict} at tick {@venue.network.now}"]
+    }
+    :network(conditions) => @venue.network.conditions = conditions
+    :split(tablets) => @venue.network.split(tablets)
+    :join(tablets) => @venue.network.join(tablets)
+    :crash(on, none) => @venue.crash(on)
+    :crash(on, some(written)) => @venue.crash_in_next_save(on, written)
+  }
+
+  []
+}
+
+fn Contest.running(self) -> List<TabletId> {
+  List.filled_by(@venue.devices.size, id => TabletId(id)).filter(id => @venue.is_up(id))
+}
+
+fn Contest.crashes_among(self, were_up: [TabletId]) -> List<Text> {
+  were_up.filter(id => not @venue.is_up(id)).map(id => "{@roster.judges[id]} crashes while saving")
+}
+
+fn Contest.down_text(self, on: TabletId) -> Text { "{@roster.judges[on]} is down" }
+
+fn Contest.outcome_text(self, on: TabletId, subject: Str, outcome: Outcome) -> Text {
+  tablet = @roster.judges[on]
+  match outcome {
+    :confirmed(:scored(change)) => report.edit_text(@roster, change)
+    :confirmed(:sealed(seal)) =>
+      "{tablet} seals {seal.name} at {report.vector_text(@roster, seal.cut)}"
+    :refused(why) => "{tablet} refuses to seal {subject}: {report.refusal_text(@roster, why)}"
+    :down => @down_text(on)
+    :crashed => "{tablet} crashes before confirming {subject}"
+  }
+}
+
+fn Contest.show(self, tablet: Str, held: Ledger, name: Text?) -> List<Text> {
+  wanted = name else return section(
+    "standings on {tablet}, not sealed, at {report.vector_text(@roster, held.vector())}",
+    report.ranking_lines(@roster, held.ranking_at(held.vector())),
+  )
+  (some(seal), some(sealed)) = (held.seal_named(wanted), held.sealed_ranking(wanted))
+    else return ["{tablet} holds no seal named {wanted}"]
+  section(
+    "{wanted} on {tablet}, sealed at {report.vector_text(@roster, seal.cut)}",
+    report.ranking_lines(@roster, sealed),
+  )
+}
+
+fn Contest.log(self, tablet: Str, held: Ledger) -> List<Text> {
+  changes = held.edits_beyond(List.filled(held.logs.size, Size(0)))
+  section(
+    "{tablet} holds {changes.size.with_noun("edit", "edits")} "
+      + "and {held.seals.size.with_noun("seal", "seals")}",
+    changes.map(change => report.edit_text(@roster, change))
+      + held.seals.map(seal => "{seal.name} at {report.vector_text(@roster, seal.cut)}"),
+  )
+}
+
+fn section(take heading: Text, body: [Text]) -> List<Text> {
+  [heading] + body.map(line => "  {line}")
+}

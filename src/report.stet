@@ -1,0 +1,78 @@
+// Puts edits, refusals and rankings into words. Edits are numbered from 1, so bo#2 is bo's second.
+import unicode
+import ./conflicts { Score }
+import ./cuts { Gap, Span }
+import ./edits { Edit, head }
+import ./ranking { Ranking }
+import ./script { Roster }
+import ./tablet { Refusal }
+
+pub fn vector_text(roster: Roster, vector: [Size]) -> Text {
+  List.filled_by(vector.size, id => "{roster.judges[id]}={vector[id]}").join(" ")
+}
+
+fn edit_name(roster: Roster, change: Edit) -> Text {
+  "{roster.judges[change.author]}#{change.position() + 1}"
+}
+
+fn score_name(roster: Roster, change: Edit) -> Text {
+  "{roster.judges[change.judge]}'s score for {roster.entrants[change.entrant]}"
+}
+
+pub fn edit_text(roster: Roster, change: Edit) -> Text {
+  "{edit_name(roster, change)} sets {score_name(roster, change)} to {change.points}, "
+    + "having seen {vector_text(roster, change.seen)}"
+}
+
+fn span_text(roster: Roster, span: Span) -> Text {
+  author = roster.judges[span.author]
+  first = "{author}#{span.start + 1}"
+  if span.end == span.start + 1 { first } else { "{first} to {author}#{span.end}" }
+}
+
+fn gap_text(roster: Roster, gap: Gap) -> Text {
+  match gap {
+    :absent(span) => "it lacks {span_text(roster, span)}"
+    :outside(dependent, span) =>
+      "{edit_name(roster, dependent)} depends on {span_text(roster, span)}, outside the cut"
+  }
+}
+
+pub fn refusal_text(roster: Roster, refusal: Refusal) -> Text {
+  match refusal {
+    :not_head => "only {roster.judges[head]}, the head judge, can seal"
+    :name_taken(cut) => "it's already sealed at {vector_text(roster, cut)}"
+    :incomplete(gaps) => gaps.map(gap => gap_text(roster, gap)).join("; ")
+  }
+}
+
+// A table with a column for each judge, and then a line for each conflict.
+pub fn ranking_lines(roster: Roster, ranking: Ranking) -> List<Text> {
+  headings: List<Text> = ["place", "entrant", "total"]
+  var rows: List<List<Text>> = [headings + roster.judges], conflicts = List<Text>()
+  for row in ranking {
+    var cells: List<Text> = ["{row.place}", roster.entrants[row.card.entrant], "{row.card.total}"]
+    for entered in row.card.scores {
+      match entered {
+        none => cells.push("-")
+        some(score) if score.losers.is_empty() => cells.push("{score.winner.points}")
+        some(score) => {
+          cells.push("*{score.winner.points}")
+          conflicts.push(conflict_text(roster, score))
+        }
+      }
+    }
+
+    rows.push(cells)
+  }
+
+  var alignments = List.filled(rows[0].size, unicode.Align.right)
+  alignments[1] = :left
+  unicode.format_table(rows, alignments).lines().map(line => "{line}") + conflicts
+}
+
+fn conflict_text(roster: Roster, score: Score) -> Text {
+  losers = score.losers.map(loser => "{loser.points} ({edit_name(roster, loser)})").join(" and ")
+  "* {score_name(roster, score.winner)}: "
+    + "{score.winner.points} ({edit_name(roster, score.winner)}) wins over {losers}"
+}
