@@ -1,0 +1,36 @@
+// A ledger in which the head judge has given these points in turn, and perhaps sealed some of them.
+fn ledger_of(points: [Int], cut: Size? = none) -> Ledger {
+  var held = Ledger.new(1, 1)
+  for value in points {
+    expect held.add_edit(Edit {
+      author: 0,
+      seen: held.vector(),
+      judge: 0,
+      entrant: 0,
+      points: value,
+    })
+  }
+
+  if cut is some(count) {
+    expect held.add_seal(Seal { position: 0, name: "final", cut: [count] })
+  }
+
+  held
+}
+
+test "the audit notices each kind of breach" {
+  var audit = Audit.new()
+  audit.observe(0, ledger_of([5, 6], cut: 1))
+  expect audit.observe(1, ledger_of([4])) fails :edit_differs
+  expect audit.observe(2, ledger_of([5, 6], cut: 2)) fails :ranking_differs
+  expect audit.observe(0, each(ledger_of([5], cut: 1), ledger_of([5, 6]))) fails :forgot
+}
+
+test "a tablet may lag, until the end" {
+  var audit = Audit.new()
+  audit.observe(0, ledger_of([5, 6], cut: 1))
+  audit.observe(1, each(ledger_of([5], cut: 1), ledger_of([5, 6])))
+  expect audit.check_all_arrived() fails :left_behind
+  audit.observe(1, ledger_of([5, 6], cut: 1))
+  expect audit.check_all_arrived() succeeds
+}
