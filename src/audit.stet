@@ -37,7 +37,7 @@ pub fn Audit.observe(edit self, id: TabletId, held: Ledger) {
   }
 
   for seal in held.seals {
-    shown = (seal, held.ranking_at(seal.cut))
+    shown = (copy seal, held.ranking_at(seal.cut))
     if @seals.get_or_insert(seal.name, shown) != shown { fail Breach.ranking_differs }
   }
 }

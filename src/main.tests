@@ -119,3 +119,18 @@ test "a script that can't be read isn't started" with scenarios {
       == CommandResult { exit_code: 2, stderr: "tablets: \"x\": no such file or folder\n" }
   })
 }
+
+test "random runs, and the options that can't go together" with scenarios {
+  with_tool(() => {
+    summaries = run_command("random --seed 7 --runs 2 --steps 40")
+    expect summaries.exit_code == 0
+    expect summaries.stdout.lines().map(line => line.cut(',').0) == ["seed 7: ok", "seed 8: ok"]
+
+    printed = run_command("random --seed 7 --steps 40 --script").stdout
+    expect run_command("play - --seed 7", input: printed).stdout.contains("in sync")
+
+    expect run_command("random --script --runs 2").exit_code == 2
+    expect run_command("random --seed 9223372036854775807 --runs 2").exit_code == 2
+    expect run_command("random --judges 0").exit_code == 2
+  })
+}

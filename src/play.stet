@@ -11,6 +11,11 @@ pub fn Contest.new(take roster: Roster, seed: Int) -> Contest {
   Contest { venue: Venue.new(roster.judges.size, roster.entrants.size, seed), roster }
 }
 
+pub fn Contest.ledger_of(self, on: TabletId) -> read Ledger {
+  running = @venue.devices[on].tablet else panic("only a running tablet has a ledger")
+  running.ledger
+}
+
 // Returns the lines to print.
 pub fn Contest.perform(edit self, step: Step) -> List<Text> {
   match step {

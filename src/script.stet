@@ -22,9 +22,9 @@ pub data Script { roster: Roster, steps: List<Step> }
 
 pub data Mistake { line_number: Int, message: Text }
 
-type Invalid { message: Text }
+pub data Invalid { message: Text }
 
-pub const default_sync_ticks = 10_000
+const default_sync_ticks = 10_000
 
 table Keyword | usage: Str {
   score       | "score TABLET ENTRANT POINTS [for JUDGE]"
@@ -85,7 +85,7 @@ fn parse_names(keyword: Str, words: [Str]) -> List<Text> {
   names.keys()
 }
 
-fn Roster.parse_step(self, words: [Str]) -> Step {
+pub fn Roster.parse_step(self, words: [Str]) -> Step {
   keyword = Keyword.from_name(words[0]) else fail Invalid { message: "{words[0]} isn't a step" }
   match (keyword, words[1..]) {
     (:score, [on, entrant, points]) =>

@@ -14,7 +14,12 @@ pub data Device {
 // What the judge at a tablet sees. After `crashed`, the record may or may not have been saved.
 pub type Outcome = confirmed(Record) | refused(Refusal) | down | crashed
 
-pub type Venue { pub network: Network, pub readonly devices: List<Device>, entrant_count: Size }
+pub type Venue {
+  pub network: Network,
+  pub readonly devices: List<Device>,
+  pub readonly crash_count: Int = 0,
+  entrant_count: Size,
+}
 
 pub fn Venue.new(tablet_count: Size, entrant_count: Size, seed: Int) -> Venue {
   devices = List.filled_by(tablet_count, id => Device {
@@ -61,6 +66,7 @@ fn Venue.carry_out(edit self, id: TabletId, take effects: Effects) {
 }
 
 pub fn Venue.crash(edit self, id: TabletId) {
+  if @is_up(id) { @crash_count += 1 }
   @devices[id].tablet = none
   @devices[id].crashes_after = none
 }

@@ -1,0 +1,113 @@
+// Makes up a contest that's full of faults, and plays it under audit. Each step is made as a line
+// of a script, so that `play` can repeat the run.
+import random
+import ./audit { Audit, Breach }
+import ./edits { TabletId, head }
+import ./play { Contest }
+import ./report
+import ./script { Roster }
+
+pub type Count = Int where it >= 1
+
+pub data Shape { judges: Count, entrants: Count, steps: Size }
+
+// `script` ends at the step where the breach was noticed, if there was one.
+pub data Run { script: List<Text>, contest: Contest, breach: Breach? = none }
+
+// A run is split into this many rounds, each with its own name to seal.
+const round_count = 5
+
+pub fn run(shape: Shape, seed: Int) -> Run {
+  roster = Roster {
+    judges: List.filled_by(shape.judges, index => "j{index + 1}"),
+    entrants: List.filled_by(shape.entrants, index => "e{index + 1}"),
+  }
+
+  var played = Run {
+    script: [
+      "# Play this with --seed {seed}.",
+      "judges {roster.judges.join(" ")}",
+      "entrants {roster.entrants.join(" ")}",
+    ],
+    contest: Contest.new(roster, seed),
+  }
+
+  played.play_out(shape.steps, seed) catch breach { played.breach = breach }
+  played
+}
+
+fn Run.play_out(edit self, steps: Size, seed: Int) {
+  judges = copy @contest.roster.judges
+  var rng = random.stream(seed, 1)  // The network has its own, so a replay needs only the lines.
+  var onlooker = Audit.new()
+  @perform("network loss={rng.below(60)} repeat={rng.below(40)} delay={rng.between(1, 10)}")
+  for index in 0..steps {
+    (on, line) = choose_step(@contest, "round{index * round_count / steps + 1}", edit rng)
+    @perform(line)
+    @observe(edit onlooker, on)
+  }
+
+  // With contact restored, everything has to reach everyone, though messages are still lost.
+  @perform("join {judges.join(" ")}")
+  for judge in judges { @perform("restart {judge}") }
+  @perform("sync")
+  for on in 0..judges.size { @observe(edit onlooker, on) }
+  onlooker.check_all_arrived()
+  for seal in copy @contest.ledger_of(head).seals { @perform("show {judges[head]} {seal.name}") }
+}
+
+fn Run.perform(edit self, line: Str) {
+  step = @contest.roster.parse_step(line.words().list()) catch _ { panic("made a bad step") }
+  _ = @contest.perform(step)
+  @script.push(line)
+}
+
+fn Run.observe(self, edit onlooker: Audit, on: TabletId) {
+  if @contest.venue.devices[on].tablet is some(running) { onlooker.observe(on, running.ledger) }
+}
+
+// Returns a step, and the tablet to look at afterward.
+fn choose_step(contest: Contest, round: Str, edit rng: random.Rng) -> (TabletId, Text) {
+  Roster { judges, entrants } = contest.roster
+  on = rng.below(judges.size)
+  tablet = judges[on]
+  other = judges[rng.below(judges.size)]
+  entrant = entrants[rng.below(entrants.size)]
+  if not contest.venue.is_up(on) {
+    return (on, if rng.chance(0.5) { "restart {tablet}" } else { "wait 1" })
+  }
+
+  match rng.below(100) {
+    0..=24 => (on, "score {tablet} {entrant} {rng.between(0, 10)}")
+    25..=39 => (on, "score {tablet} {entrant} {rng.between(0, 10)} for {other}")
+    40..=49 => (head, "seal {judges[head]} {round} {choose_cut(contest, on, edit rng)}")
+    50..=52 => (on, "split {tablet}")
+    53..=54 => (on, "split {tablet} {other}")
+    55..=69 => (on, "join {tablet}")
+    70..=71 => (on, "crash {tablet}")
+    72..=75 => (on, "crash {tablet} saving {rng.below(3)}")
+    else => (on, "wait {rng.between(1, 8)}")
+  }
+}
+
+// What tablet `on` holds, which the head judge may lack, and sometimes with one count lowered.
+fn choose_cut(contest: Contest, on: TabletId, edit rng: random.Rng) -> Text {
+  var cut = contest.ledger_of(on).vector()
+  if rng.chance(0.4) {
+    lowered = rng.below(cut.size)
+    cut[lowered] = rng.between(0, cut[lowered])
+  }
+
+  report.vector_text(contest.roster, cut)
+}
+
+pub fn Run.summary(self) -> Text {
+  if @breach is some(breach) { return "BROKEN at line {@script.size}: {breach.message}" }
+  held = @contest.ledger_of(head)
+  traffic = @contest.venue.network.traffic
+  "ok, {held.vector().sum().with_noun("edit", "edits")}, "
+    + "{held.seals.size.with_noun("seal", "seals")}, "
+    + "{@contest.venue.crash_count.with_noun("crash", "crashes")}, "
+    + "{traffic.sent.with_noun("message", "messages")} "
+    + "({traffic.repeated.with_commas()} repeated, {traffic.lost.with_commas()} lost)"
+}
