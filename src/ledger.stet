@@ -111,6 +111,15 @@ pub fn Ledger.sealed_ranking(self, name: Str) -> Ranking? {
   @ranking_at(seal.cut)
 }
 
+// A cut counts each held edit that it stands for, and no other.
+pub proof fn cut_fixes_what_counts(held: Ledger, cut: [Size], change: Edit) {
+  require cut.size == held.logs.size
+  claim included(held.logs, cut).has(change)
+    == (change.is_within(cut) and held.logs[change.author].has(change))
+
+  included_from_some_log(held.logs, cut, change)
+}
+
 // The `require` lines are what every method of a Ledger is claimed to keep.
 pub proof fn sealed_ranking_never_changes(earlier: Ledger, later: Ledger, name: Str) {
   require extends(later.logs, earlier.logs), earlier.seals.is_prefix_of(later.seals)

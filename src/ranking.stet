@@ -9,12 +9,20 @@ pub data Row { place: Int, card: Card }
 
 pub type Ranking = List<Row>
 
+pub spec fn edits_to(counted: [Edit], entrant: Int, judge: Int) -> [Edit] {
+  counted.filter(change => change.entrant == entrant).filter(change => change.judge == judge)
+}
+
 fn points_of(score: Score?) -> i128 {
   if score is some(entered) { entered.winner.points } else { 0 }
 }
 
 fn card_for(entrant: EntrantId, counted: [Edit], judge_count: Size) -> Card {
   claim result.entrant == entrant and result.scores.size == judge_count
+  claim every judge, score in result.scores {
+    score == conflicts.resolve(edits_to(counted, entrant, judge))
+  }
+
   claim result.total
     == result.scores.sum(score => if score is some(entered) { entered.winner.points } else { 0 })
 
@@ -31,6 +39,13 @@ pub fn rank(counted: [Edit], judge_count: Size, entrant_count: Size) -> Ranking 
   // Nobody is left out, or listed twice.
   claim result.size == entrant_count
   claim every entrant in 0..entrant_count { result.any(row => row.card.entrant == entrant) }
+
+  // Each score is decided by the edits to that score, and by no others.
+  claim every row in result {
+    row.card.scores.size == judge_count and every judge, score in row.card.scores {
+      score == conflicts.resolve(edits_to(counted, row.card.entrant, judge))
+    }
+  }
 
   // A total is the sum of the winning scores beside it.
   claim every row in result {
@@ -50,5 +65,8 @@ pub fn rank(counted: [Edit], judge_count: Size, entrant_count: Size) -> Ranking 
 
   var cards = List.filled_by(entrant_count, entrant => card_for(entrant, counted, judge_count))
   cards.sort_with((a, b) => a.total > b.total)
-  cards.map(card => Row { place: 1 + cards.count(other => other.total > card.total), card })
+  cards.map(card => Row {
+    place: 1 + cards.partition_point(other => other.total > card.total),
+    card,
+  })
 }
