@@ -107,6 +107,13 @@ pub fn Ledger.ranking_at(self, cut: [Size]) -> Ranking {
 }
 
 pub fn Ledger.sealed_ranking(self, name: Str) -> Ranking? {
+  claim (result is none) == every seal in @seals { seal.name != name }
+  claim every seal in @seals {
+    if seal.name == name {
+      result == ranking.rank(cuts.edits_within(@logs, seal.cut), @logs.size, @entrant_count)
+    }
+  }
+
   seal = try @seal_named(name)
   @ranking_at(seal.cut)
 }
