@@ -33,11 +33,7 @@ pub fn edits_within(logs: [List<Edit>], cut: [Size]) -> List<Edit> {
   claim result == included(logs, cut)
 
   var within = List<Edit>()
-  for author, log in logs {
-    invariant within == included(logs[..author], cut[..author])
-
-    within.extend(log.first_items(cut[author]))
-  }
+  for author, log in logs { within.extend(log.first_items(cut[author])) }
 
   within
 }

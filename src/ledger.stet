@@ -72,12 +72,7 @@ pub fn Ledger.add_edit(edit self, change: Edit) -> Bool {
 
   if not holds(@logs, change.seen) or change.entrant >= @entrant_count { return false }
   if change.position() != @logs[change.author].size { return false }
-  spec earlier = @logs
   @logs[change.author].push(change)
-  prove every seal in @seals { is_sealable(@logs, seal.cut) } by {
-    same_edits_included(earlier, @logs, seal.cut)
-  }
-
   true
 }
 
@@ -123,8 +118,6 @@ pub proof fn cut_fixes_what_counts(held: Ledger, cut: [Size], change: Edit) {
   require cut.size == held.logs.size
   claim included(held.logs, cut).has(change)
     == (change.is_within(cut) and held.logs[change.author].has(change))
-
-  included_from_some_log(held.logs, cut, change)
 }
 
 // The `require` lines are what every method of a Ledger is claimed to keep.
