@@ -44,7 +44,7 @@ pub fn parse(text: Str) -> Script {
   var roster = Roster { judges: [], entrants: [] }, steps = List<Step>()
   lines = text.trim_prefix("\u{feff}").lines()
   for index, line in lines {
-    words = line.cut('#').0.words().list()
+    words = words_before_comment(line)
     if words.is_empty() { continue }
     {
       if words.any(word => word.chars.any(c => c.is_unsafe_to_print())) {
@@ -66,6 +66,13 @@ pub fn parse(text: Str) -> Script {
   }
 
   Script { roster, steps }
+}
+
+// A # inside a word is part of it, or `seal hana round#2 bo=1` would seal some other cut.
+fn words_before_comment(line: Str) -> List<Str> {
+  var words = line.words().list()
+  if words.find_where(word => word.starts_with("#")) is some(at) { words.truncate(at) }
+  words
 }
 
 fn parse_names(keyword: Str, words: [Str]) -> List<Text> {

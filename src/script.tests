@@ -14,6 +14,7 @@ test step_of {
   "score bo Ada 8 for cy"   => :score(1, 2, 0, 8)
   "seal hana final"         => :seal(0, "final", none)
   "seal hana a cy=2 hana=1" => :seal(0, "a", [1, 0, 2])
+  "seal hana a#2 bo=1 #b"   => :seal(0, "a#2", [0, 1, 0])
   "show cy"                 => :show(2, none)
   "show cy final"           => :show(2, "final")
   "log bo"                  => :log(1)
