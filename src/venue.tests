@@ -59,3 +59,11 @@ test "syncing gives up if every message is lost" {
   _ = venue.enter_score(0, 0, 0, 5)
   expect not venue.sync(50) and venue.network.now == 50
 }
+
+test "the others sync while the head judge is down" {
+  var venue = Venue.new(3, 1, 1)
+  venue.crash(0)
+  _ = venue.enter_score(2, 2, 0, 5)
+  expect not venue.is_in_sync()
+  expect venue.sync(100) and venue.vector_at(1) == [0, 0, 1]
+}
