@@ -18,3 +18,17 @@
 5. Conflicting edits have the same winner everywhere, and the losing value can still be seen.
 6. A score or a seal that a tablet has confirmed is never lost or counted twice, and reaches every
    tablet once they're back in contact.
+
+## Other rules
+- Points are whole numbers of up to 64 bits, and may be negative. Use tenths for a scale like 8.5.
+- A score can be changed, but not removed.
+- The judges and entrants are fixed at the start. A name is one word with no `=`, and case matters.
+- A whole script is read before any of it is played, so a mistake in it means no output.
+- Sealing a name again is refused even at the same cut. A refusal leaves a new name free.
+- A later seal's cut needn't include an earlier one's, and a cut may be empty.
+- A refusal can't say what an absent edit depends on, so a second try may be refused for that.
+- A score or a seal whose tablet crashes before confirming it counts if it was saved.
+- A step on a tablet that's down does nothing, and `score`, `seal`, `show` and `log` say so.
+- Restarting a running tablet crashes it first. Any crash or restart cancels a `crash … saving`.
+- A message is lost if its tablets are out of contact when it's sent or when it's due.
+- Saved state is simulated too: nothing is written to the real disk, and a record is never torn.
