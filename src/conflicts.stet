@@ -17,13 +17,15 @@ pub fn precedence(change: Edit) -> Int {
   if change.author == head { -1 } else if change.author == change.judge { 0 } else { change.author }
 }
 
-// The head judge is never overruled, and a judge's own entry only by the head judge.
+// The head judge is never overruled, and a judge's own entry only by the head judge. Among the
+// rest, the first listed wins.
 pub proof fn authority_decides(a: Edit, b: Edit) {
   require a.judge == b.judge, a.author != b.author
 
   claim precedence(a) != precedence(b)
   claim if a.author == head { precedence(a) < precedence(b) }
   claim if a.author == a.judge and b.author != head { precedence(a) < precedence(b) }
+  claim if a.author < b.author and b.author != b.judge { precedence(a) < precedence(b) }
 }
 
 fn standing(rivals: [Edit]) -> List<Edit> {

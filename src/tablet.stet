@@ -63,6 +63,7 @@ pub fn Tablet.seal(edit self, name: Str, cut: [Size]) -> Effects {
       and (every held in old @ledger.seals { held.name != name })
       and is_sealable(old @ledger.logs, cut))
   claim if fails { self == old self }
+  claim if fails :incomplete(missing) { missing == cuts.gaps(@ledger.logs, cut) }
   claim if succeeds {
     result.save is [:sealed(made)]
       and made.name == name
