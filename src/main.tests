@@ -45,6 +45,66 @@ test "a refusal says why, and leaves the name free" with scenarios {
   )
 }
 
+test "a refusal names every gap, of both kinds" with scenarios {
+  expect_play(
+    [
+      "score bo Ada 1",
+      "score cy Ada 2",
+      "score cy Ada 3",
+      "sync",
+      "score hana Ada 4",
+      "seal hana final hana=3",
+    ],
+    [
+      "bo#1 sets bo's score for Ada to 1, having seen hana=0 bo=0 cy=0",
+      "cy#1 sets cy's score for Ada to 2, having seen hana=0 bo=0 cy=0",
+      "cy#2 sets cy's score for Ada to 3, having seen hana=0 bo=0 cy=1",
+      "in sync at tick 3",
+      "hana#1 sets hana's score for Ada to 4, having seen hana=0 bo=1 cy=2",
+      "hana refuses to seal final: it lacks hana#2 to hana#3; "
+        + "hana#1 depends on bo#1, outside the cut; "
+        + "hana#1 depends on cy#1 to cy#2, outside the cut",
+    ],
+  )
+}
+
+test "each seal is shown at its own cut, whichever was sealed last" with scenarios {
+  expect_play(
+    [
+      "score hana Ada 1",
+      "seal hana heat",
+      "score hana Ada 2",
+      "seal hana final",
+      "seal hana empty hana=0",
+      "sync",
+      "restart bo",
+      "show bo heat",
+      "show bo final",
+      "show bo empty",
+      "seal hana heat",
+    ],
+    [
+      "hana#1 sets hana's score for Ada to 1, having seen hana=0 bo=0 cy=0",
+      "hana seals heat at hana=1 bo=0 cy=0",
+      "hana#2 sets hana's score for Ada to 2, having seen hana=1 bo=0 cy=0",
+      "hana seals final at hana=2 bo=0 cy=0",
+      "hana seals empty at hana=0 bo=0 cy=0",
+      "in sync at tick 4",
+      "bo restarts from 5 records",
+      "heat on bo, sealed at hana=1 bo=0 cy=0",
+      "  place  entrant  total  hana  bo  cy",
+      "      1  Ada          1     1   -   -",
+      "final on bo, sealed at hana=2 bo=0 cy=0",
+      "  place  entrant  total  hana  bo  cy",
+      "      1  Ada          2     2   -   -",
+      "empty on bo, sealed at hana=0 bo=0 cy=0",
+      "  place  entrant  total  hana  bo  cy",
+      "      1  Ada          0     -   -   -",
+      "hana refuses to seal heat: it's already sealed at hana=1 bo=0 cy=0",
+    ],
+  )
+}
+
 test "every loser is shown, and stays in the log once the conflict is settled" with scenarios {
   expect_play(
     [
