@@ -5,7 +5,7 @@ import io
 import system
 import ./play { Contest }
 import ./script
-import ./stress { Count, Shape }
+import ./stress { Count, Run, Shape }
 
 // Simulates judging tablets that sync their scores and seal rankings.
 type Command =
@@ -45,11 +45,11 @@ fn play_script(file: cli.FileOrDash, seed: Int) -> u8 {
   0
 }
 
-fn play_random(options: RandomOptions) -> u8 {
+fn play_random(options: RandomOptions, make_run: fn(Shape, Int) -> Run) -> u8 {
   shape = Shape { judges: options.judges, entrants: options.entrants, steps: options.steps }
   for offset in 0..options.runs {
     seed = options.seed + offset
-    run = stress.run(shape, seed)
+    run = make_run(shape, seed)
     Console.print(
       if options.script { run.script.join("\n") } else { "seed {seed}: {run.summary()}" }
     )
@@ -60,9 +60,12 @@ fn play_random(options: RandomOptions) -> u8 {
 }
 
 fn main() -> u8 {
+  // The exit code is 1 exactly when a random run has broken a rule.
+  claim (result == 1) == any stress.run returned run { run.breach is not none }
+
   command = cli.read<Command>("tablets") catch e { return cli.report(e) }
   match command {
     :play(file, options) => play_script(file, options.seed)
-    :random(options) => play_random(options)
+    :random(options) => play_random(options, (shape, seed) => stress.run(shape, seed))
   }
 }

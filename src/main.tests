@@ -1,5 +1,6 @@
 // These tests run the real main on a simulated machine.
 import server/scenarios { CommandResult, run_command }
+import ./audit { Breach }
 
 const example: [u8] = embed "../examples/final.txt"
 const example_output: [u8] = embed "../examples/final.out"
@@ -193,4 +194,23 @@ test "random runs, and the options that can't go together" with scenarios {
     expect run_command("random --seed 9223372036854775807 --runs 2").exit_code == 2
     expect run_command("random --judges 0").exit_code == 2
   })
+}
+
+// The tablets never break a rule, so this plants a breach in the run whose seed is 8.
+fn broken_at_seed_8(shape: Shape, seed: Int) -> Run {
+  Run { ..stress.run(shape, seed), breach: if seed == 8 { Breach.forgot } else { none } }
+}
+
+test "random stops at a run that breaks a rule, and exits with 1" {
+  options = RandomOptions { seed: 7, runs: 3, judges: 1, steps: 0, script: false }
+  expect play_random(options, broken_at_seed_8) == 1
+  expect Console.print.calls.map(call => call.args.t) == [
+    "seed 7: ok, 0 edits, 0 seals, 1 crash, 0 messages (0 repeated, 0 lost)",
+    "seed 8: BROKEN at line 7: a tablet has lost an edit or a seal",
+  ]
+}
+
+test "random --script exits with 1 only if its run breaks a rule" {
+  (seed, exit_code) = each((7, 0), (8, 1))
+  expect play_random(RandomOptions { seed, steps: 5, script: true }, broken_at_seed_8) == exit_code
 }

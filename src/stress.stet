@@ -17,7 +17,8 @@ pub data Run { script: List<Text>, contest: Contest, breach: Breach? = none }
 // A run is split into this many rounds, each with its own name to seal.
 const round_count = 5
 
-pub fn run(shape: Shape, seed: Int) -> Run {
+// The tablets never break a rule, so a test passes an `onlooker` who remembers another contest.
+pub fn run(shape: Shape, seed: Int, take onlooker: Audit = Audit.new()) -> Run {
   roster = Roster {
     judges: List.filled_by(shape.judges, index => "j{index + 1}"),
     entrants: List.filled_by(shape.entrants, index => "e{index + 1}"),
@@ -32,14 +33,13 @@ pub fn run(shape: Shape, seed: Int) -> Run {
     contest: Contest.new(roster, seed),
   }
 
-  played.play_out(shape.steps, seed) catch breach { played.breach = breach }
+  played.play_out(shape.steps, seed, edit onlooker) catch breach { played.breach = breach }
   played
 }
 
-fn Run.play_out(edit self, steps: Size, seed: Int) {
+fn Run.play_out(edit self, steps: Size, seed: Int, edit onlooker: Audit) {
   judges = copy @contest.roster.judges
   var rng = random.stream(seed, 1)  // The network has its own, so a replay needs only the lines.
-  var onlooker = Audit.new()
   @perform("network loss={rng.below(60)} repeat={rng.below(40)} delay={rng.between(1, 10)}")
   for index in 0..steps {
     (on, line) = choose_step(@contest, "round{index * round_count / steps + 1}", edit rng)

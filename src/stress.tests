@@ -1,3 +1,6 @@
+import ./edits { Edit }
+import ./ledger { Ledger }
+
 type Few = Count where it <= 5
 
 test "no random run breaks a rule" (judges: Few, entrants: Few, steps: u8, seed: Int) {
@@ -16,4 +19,31 @@ test "a run's script repeats it, and meets each kind of trouble" {
     "lacks", "depends on", "already sealed", "wins over", "before confirming", "while saving",
   ]
   for trouble in troubles { expect transcript.contains(trouble) }
+}
+
+// An onlooker who has seen tablet `on` of three hold a first edit by `author` that no run makes.
+fn misled_onlooker(on: TabletId, author: TabletId) -> Audit {
+  var held = Ledger.new(3, 1), onlooker = Audit.new()
+  expect held.add_edit(Edit { author, seen: [0, 0, 0], judge: 0, entrant: 0, points: -1 })
+  onlooker.observe(on, held) catch _ { panic("there's nothing to contradict yet") }
+  onlooker
+}
+
+test "a run stops at the very step that contradicts the onlooker" {
+  author = each(0, 1, 2)
+  shape = Shape { judges: 3, entrants: 1, steps: 200 }
+  seed = each(1, 2, 3)
+  whole = run(shape, seed).script
+  at = whole.find_where(line => line.starts_with("score j{author + 1} ")) else panic("no score")
+
+  stopped = run(shape, seed, misled_onlooker(on: 3, author))
+  expect stopped.breach == :edit_differs and stopped.script == whole[..at + 1]
+  expect stopped.summary()
+    == "BROKEN at line {at + 1}: two different edits have the same author and number"
+}
+
+test "a run ends by looking at every tablet, and checking that everything arrived" {
+  shape = Shape { judges: 3, entrants: 1, steps: 0 }
+  expect run(shape, 1, misled_onlooker(on: each(0, 1, 2), author: 0)).breach == :forgot
+  expect run(shape, 1, misled_onlooker(on: 3, author: 0)).breach == :left_behind
 }
