@@ -55,6 +55,12 @@ pub fn resolve(rivals: [Edit]) -> Score? {
     }
   }
 
+  // There's a winner unless every edit was replaced, and it isn't counted among the losers too.
+  claim (result is none) == every change in rivals { not stands(change, rivals) }
+  claim if result is some(score) {
+    is_permutation(score.losers + [score.winner], rivals.filter(change => stands(change, rivals)))
+  }
+
   var losers = standing(rivals)
   best = try losers.find_min_by(change => precedence(change))
   winner = losers.remove(best)

@@ -38,34 +38,56 @@ pub fn edits_within(logs: [List<Edit>], cut: [Size]) -> List<Edit> {
   within
 }
 
+// Every absent edit is named, and so is every edit outside the cut that's depended on.
+pub spec fn names_all_missing(named: [Gap], logs: [List<Edit>], cut: [Size]) -> Bool {
+  cut.size == logs.size and every author in 0..cut.size {
+    (if logs[author].size < cut[author] {
+      any gap in named {
+        gap is :absent(span) and spans(span, author, logs[author].size, cut[author])
+      }
+    })
+      and every change in included(logs, cut) {
+        if count_seen(change, author) > cut[author] {
+          any gap in named {
+            gap is :outside(_, span)
+              and spans(span, author, cut[author], count_seen(change, author))
+          }
+        }
+      }
+  }
+}
+
+spec fn spans(span: Span, author: Int, start: Int, end: Int) -> Bool {
+  span.author == author and span.start == start and span.end >= end
+}
+
+// The gap names at least one edit, and what it says is true of each one that it names.
+pub spec fn is_real(gap: Gap, logs: [List<Edit>], cut: [Size]) -> Bool {
+  cut.size == logs.size and match gap {
+    :absent(span) =>
+      span.author < cut.size and logs[span.author].size <= span.start < span.end <= cut[span.author]
+    :outside(dependent, span) => span.author < cut.size
+      and included(logs, cut).has(dependent)
+      and cut[span.author] <= span.start < span.end <= count_seen(dependent, span.author)
+  }
+}
+
 // All that stops the cut from being sealed. What an absent edit depends on isn't known yet.
 pub fn gaps(logs: [List<Edit>], cut: [Size]) -> List<Gap> {
   require cut.size == logs.size
   claim result.is_empty() == is_sealable(logs, cut)
-
-  // Every absent edit is named, and so is every edit outside the cut that's depended on.
-  claim every author in 0..cut.size {
-    if logs[author].size < cut[author] {
-      result.has(:absent(Span { author, start: logs[author].size, end: cut[author] }))
-    }
-  }
-
-  claim every author in 0..cut.size {
-    every change in included(logs, cut) {
-      if count_seen(change, author) > cut[author] {
-        any gap in result {
-          gap is :outside(_, span)
-            and span.author == author
-            and span.start == cut[author]
-            and span.end >= count_seen(change, author)
-        }
-      }
-    }
-  }
+  claim names_all_missing(result, logs, cut)
+  claim every gap in result { is_real(gap, logs, cut) }
 
   within = edits_within(logs, cut)
   var found = List<Gap>()
   for author, count in cut {
+    // The proof is found without this, but only by a long search.
+    invariant found.is_empty() == every done in 0..author {
+      cut[done] <= logs[done].size
+        and every change in within { count_seen(change, done) <= cut[done] }
+    }
+
     if logs[author].size < count {
       found.push(:absent(Span { author, start: logs[author].size, end: count }))
     }

@@ -63,6 +63,15 @@ pub fn rank(counted: [Edit], judge_count: Size, entrant_count: Size) -> Ranking 
 
   claim every i in 1..result.size { result[i - 1].card.total >= result[i].card.total }
 
+  // Entrants who tie are in the order that they were listed.
+  claim every j in 0..result.size {
+    every i in 0..j {
+      if result[i].card.total == result[j].card.total {
+        result[i].card.entrant < result[j].card.entrant
+      }
+    }
+  }
+
   var cards = List.filled_by(entrant_count, entrant => card_for(entrant, counted, judge_count))
   cards.sort_with((a, b) => a.total > b.total)
   cards.map(card => Row {

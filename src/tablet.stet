@@ -63,7 +63,19 @@ pub fn Tablet.seal(edit self, name: Str, cut: [Size]) -> Effects {
       and (every held in old @ledger.seals { held.name != name })
       and is_sealable(old @ledger.logs, cut))
   claim if fails { self == old self }
-  claim if fails :incomplete(missing) { missing == cuts.gaps(@ledger.logs, cut) }
+
+  // A refusal gives a true reason. It names all that's missing, and nothing that isn't.
+  claim if fails :not_head { @id != head }
+  claim if fails :name_taken(at) {
+    any held in @ledger.seals { held.name == name and held.cut == at }
+  }
+
+  claim if fails :incomplete(missing) {
+    not missing.is_empty()
+      and cuts.names_all_missing(missing, @ledger.logs, cut)
+      and every gap in missing { cuts.is_real(gap, @ledger.logs, cut) }
+  }
+
   claim if succeeds {
     result.save is [:sealed(made)]
       and made.name == name
