@@ -3,6 +3,7 @@ part proofs/ledger
 
 import ./cuts { included, is_sealable }
 import ./edits { Edit, Vector }
+import ./journal { Record, can_follow, can_replay, logs_in, seals_in }
 import ./ranking { Ranking }
 
 // Each tablet's edits, in the order that it made them.
@@ -16,7 +17,12 @@ pub type Ledger {
   pub readonly entrant_count: Size,
   pub readonly logs: Logs,
   pub readonly seals: List<Seal> = [],
+  // Each record that has been added, in order. It's only for proofs, and isn't stored.
+  pub readonly added: ProofOnly<List<Record>> = proof_only([]),
 }
+  // It holds just what was added, and replaying that would rebuild it.
+  claim @logs == logs_in(@added, @logs.size) and @seals == seals_in(@added)
+  claim can_replay(@added, @logs.size, @entrant_count)
   // No edit is held twice, or without the ones that its author made before it.
   claim every author, log in @logs {
     every position, change in log {
@@ -56,7 +62,11 @@ pub fn Ledger.new(tablet_count: Size, entrant_count: Size) -> Ledger {
   Ledger { entrant_count, logs: List.filled(tablet_count, List<Edit>()) }
 }
 
-pub fn Ledger.vector(self) -> Vector { @logs.map(log => log.size) }
+pub fn Ledger.vector(self) -> Vector {
+  claim result.size == @logs.size and every author, log in @logs { result[author] == log.size }
+
+  @logs.map(log => log.size)
+}
 
 // Returns false for a repeat, and for an edit that has come before one that its author had seen.
 pub fn Ledger.add_edit(edit self, change: Edit) -> Bool {
@@ -70,9 +80,12 @@ pub fn Ledger.add_edit(edit self, change: Edit) -> Bool {
     self == old self
   }
 
+  claim @added == if result { old @added + [:scored(change)] } else { old @added }
+
   if not holds(@logs, change.seen) or change.entrant >= @entrant_count { return false }
   if change.position() != @logs[change.author].size { return false }
   @logs[change.author].push(change)
+  @added = proof_only(@added + [:scored(change)])
   true
 }
 
@@ -84,10 +97,12 @@ pub fn Ledger.add_seal(edit self, seal: Seal) -> Bool {
       and every held in old @seals { held.name != seal.name })
   claim @seals == if result { old @seals + [seal] } else { old @seals }
   claim @logs == old @logs
+  claim @added == if result { old @added + [:sealed(seal)] } else { old @added }
 
   if seal.position != @seals.size or @seal_named(seal.name) is not none { return false }
   if seal.cut.size != @logs.size or not cuts.gaps(@logs, seal.cut).is_empty() { return false }
   @seals.push(seal)
+  @added = proof_only(@added + [:sealed(seal)])
   true
 }
 
@@ -118,6 +133,12 @@ pub proof fn cut_fixes_what_counts(held: Ledger, cut: [Size], change: Edit) {
   require cut.size == held.logs.size
   claim included(held.logs, cut).has(change)
     == (change.is_within(cut) and held.logs[change.author].has(change))
+}
+
+// With the claims on a Tablet, this says that a restart gives the same ledger back.
+pub proof fn same_records_same_ledger(a: Ledger, b: Ledger) {
+  require a.added == b.added, a.logs.size == b.logs.size
+  claim a.logs == b.logs and a.seals == b.seals
 }
 
 // The `require` lines are what every method of a Ledger is claimed to keep.

@@ -13,7 +13,9 @@ test "a run's script repeats it, and meets each kind of trouble" {
   var again = Contest.new(parsed.roster, 1), transcript = ""
   for step in parsed.steps { transcript.add(again.perform(step).join("\n")) }
   expect again.venue.network.traffic == played.contest.venue.network.traffic
-  expect again.ledger_of(head) == played.contest.ledger_of(head)
+  expect again.ledger_of(head).logs == played.contest.ledger_of(head).logs
+  expect again.ledger_of(head).seals == played.contest.ledger_of(head).seals
+  expect again.ledger_of(head).entrant_count == played.contest.ledger_of(head).entrant_count
 
   troubles = [
     "lacks", "depends on", "already sealed", "wins over", "before confirming", "while saving",

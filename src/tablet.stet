@@ -2,10 +2,8 @@
 // returns what to save and what to send.
 import ./cuts { Gap, is_sealable }
 import ./edits { Edit, EntrantId, TabletId, Vector, head }
+import ./journal { Record, can_follow }
 import ./ledger { Ledger, Seal }
-
-// A tablet's saved state is a journal of these, and they're also what tablets swap.
-pub type Record = scored(Edit) | sealed(Seal)
 
 pub type Message =
   | have(vector: Vector, seal_count: Size)  // Asks for whatever else the receiver holds.
@@ -33,12 +31,21 @@ pub fn Tablet.start(
   id: TabletId,
   tablet_count: Size,
   entrant_count: Size,
-  journal: [Record],
+  saved: [Record],
 ) -> Tablet {
   require id < tablet_count
+  claim result.ledger.added == saved
+  claim result.id == id
+    and result.ledger.logs.size == tablet_count
+    and result.ledger.entrant_count == entrant_count
 
   var tablet = Tablet { id, ledger: Ledger.new(tablet_count, entrant_count), last_asked: id }
-  for record in journal {
+  for at, record in saved {
+    invariant tablet.ledger.added == saved[..at]
+    invariant tablet.id == id
+      and tablet.ledger.logs.size == tablet_count
+      and tablet.ledger.entrant_count == entrant_count
+
     if not tablet.add(record) {
       panic("a journal has only what was added before, in that order")
     }
@@ -52,6 +59,7 @@ pub fn Tablet.enter_score(edit self, judge: TabletId, entrant: EntrantId, points
   claim result.save is [:scored(change)]
     and change == Edit { author: @id, seen: (old @ledger).vector(), judge, entrant, points }
     and @ledger.logs[@id] == (old @ledger.logs)[@id] + [change]
+  claim @ledger.added == old @ledger.added + result.save
 
   @publish(:scored(Edit { author: @id, seen: @ledger.vector(), judge, entrant, points }))
 }
@@ -81,6 +89,7 @@ pub fn Tablet.seal(edit self, name: Str, cut: [Size]) -> Effects {
       and made.name == name
       and made.cut == cut
       and @ledger.seals == old @ledger.seals + [made]
+      and @ledger.added == old @ledger.added + result.save
   }
 
   if @id != head { fail Refusal.not_head }
@@ -92,6 +101,8 @@ pub fn Tablet.seal(edit self, name: Str, cut: [Size]) -> Effects {
 
 // Asks the next tablet in turn for news. Asking for ever is what makes up for lost messages.
 pub fn Tablet.tick(edit self) -> Effects {
+  claim @ledger.added == old @ledger.added and result.save.is_empty()
+
   @last_asked = (@last_asked + 1) % @ledger.logs.size
   if @last_asked == @id { return Effects {} }
   message = Message.have(@ledger.vector(), @ledger.seals.size)
@@ -99,6 +110,8 @@ pub fn Tablet.tick(edit self) -> Effects {
 }
 
 pub fn Tablet.receive(edit self, from: TabletId, message: Message) -> Effects {
+  claim @ledger.added == old @ledger.added + result.save
+
   match message {
     :have(vector, seal_count) => {
       lacked = @records_beyond(vector, seal_count)
@@ -118,6 +131,9 @@ pub fn Tablet.receive(edit self, from: TabletId, message: Message) -> Effects {
 }
 
 fn Tablet.add(edit self, record: Record) -> Bool {
+  claim result == can_follow(record, old @ledger.logs, old @ledger.seals, @ledger.entrant_count)
+  claim @ledger.added == if result { old @ledger.added + [record] } else { old @ledger.added }
+
   match record {
     :scored(change) => @ledger.add_edit(change)
     :sealed(seal) => @ledger.add_seal(seal)

@@ -40,7 +40,8 @@ test "a seal reaches a tablet that never meets the head judge, and survives a re
   _ = hana.seal("final", [1, 0, 0])
   _ = pull(edit bo, edit hana)
   restarted = Tablet.start(2, 3, 2, pull(edit cy, edit bo))
-  expect restarted.ledger == hana.ledger
+  expect restarted.ledger.logs == hana.ledger.logs and restarted.ledger.seals == hana.ledger.seals
+  expect restarted.ledger.entrant_count == hana.ledger.entrant_count
 }
 
 test "each reason to refuse a seal" {

@@ -1,7 +1,8 @@
 // Runs the tablets over the simulated network, and crashes and restarts them.
 import ./edits { EntrantId, TabletId }
+import ./journal { Record }
 import ./network { Network }
-import ./tablet { Effects, Record, Refusal, Tablet }
+import ./tablet { Effects, Refusal, Tablet }
 
 // One physical tablet. Only `journal` survives a crash.
 pub data Device {

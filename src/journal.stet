@@ -1,0 +1,52 @@
+// A tablet's saved state is a journal of records. This says what a journal stands for.
+import ./cuts { is_sealable }
+import ./edits { Edit }
+import ./ledger { Seal }
+
+// Records are also what tablets swap.
+pub type Record = scored(Edit) | sealed(Seal)
+
+// The journal's edits, as a log for each author.
+pub spec fn logs_in(saved: [Record], tablet_count: Size) -> [List<Edit>] {
+  claim result.size == tablet_count
+
+  last = saved.last() else return range_list(0, tablet_count).map(_ => List<Edit>())
+  logs = logs_in(saved[..saved.size - 1], tablet_count)
+  if last is :scored(change) and change.author < tablet_count {
+    logs.with_item_at(change.author, logs[change.author] + [change])
+  } else {
+    logs
+  }
+}
+
+pub spec fn seals_in(saved: [Record]) -> [Seal] {
+  last = saved.last() else return []
+  seals = seals_in(saved[..saved.size - 1])
+  if last is :sealed(seal) { seals + [seal] } else { seals }
+}
+
+// The record is its maker's next, and all that it depends on is held.
+pub spec fn can_follow(
+  record: Record,
+  logs: [List<Edit>],
+  seals: [Seal],
+  entrant_count: Int,
+) -> Bool {
+  match record {
+    :scored(change) => change.seen.size == logs.size
+      and (every author, count in change.seen { count <= logs[author].size })
+      and change.position() == logs[change.author].size
+      and change.entrant < entrant_count
+    :sealed(seal) => seal.position == seals.size
+      and is_sealable(logs, seal.cut)
+      and every held in seals { held.name != seal.name }
+  }
+}
+
+// Each record can follow the ones before it.
+pub spec fn can_replay(saved: [Record], tablet_count: Size, entrant_count: Int) -> Bool {
+  last = saved.last() else return true
+  earlier = saved[..saved.size - 1]
+  can_replay(earlier, tablet_count, entrant_count)
+    and can_follow(last, logs_in(earlier, tablet_count), seals_in(earlier), entrant_count)
+}
