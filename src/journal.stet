@@ -50,3 +50,19 @@ pub spec fn can_replay(saved: [Record], tablet_count: Size, entrant_count: Int) 
   can_replay(earlier, tablet_count, entrant_count)
     and can_follow(last, logs_in(earlier, tablet_count), seals_in(earlier), entrant_count)
 }
+
+// A crash partway through a save leaves a journal that can still be replayed.
+pub proof fn start_can_be_replayed(
+  saved: [Record],
+  size: Int,
+  tablet_count: Size,
+  entrant_count: Int,
+) {
+  require can_replay(saved, tablet_count, entrant_count), 0 <= size <= saved.size
+  decreases saved.size
+  claim can_replay(saved[..size], tablet_count, entrant_count)
+
+  if size < saved.size {
+    start_can_be_replayed(saved[..saved.size - 1], size, tablet_count, entrant_count)
+  }
+}

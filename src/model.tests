@@ -141,14 +141,14 @@ fn Model.check(self, venue: Venue, on: Size) {
 test "tablets match the model through losses, splits and crashes" (seed: Int) {
   var rng = random.stream(seed, 1), model = Model {}
   var venue = Venue.new(judge_count, entrant_count, seed)
-  venue.network.conditions = Conditions { loss: rng.below(60), repeat: 30, max_delay: 6 }
+  venue.set_conditions(Conditions { loss: rng.below(60), repeat: 30, max_delay: 6 })
   for _ in 0..100 {
     on = rng.below(judge_count)
     match rng.below(16) {
       0..=3 => model.enter_score(edit venue, on, edit rng)
       4..=5 => model.seal(edit venue, "round{rng.below(8)}", edit rng)
-      6 => venue.network.split([on, rng.below(judge_count)])
-      7..=8 => venue.network.join([on])
+      6 => venue.split([on, rng.below(judge_count)])
+      7..=8 => venue.join([on])
       9 => venue.crash_in_next_save(on, rng.below(3))
       10..=11 => if not venue.is_up(on) or rng.chance(0.3) { venue.restart(on) }
       else => venue.tick()
@@ -158,7 +158,7 @@ test "tablets match the model through losses, splits and crashes" (seed: Int) {
   }
 
   for on in 0..judge_count {
-    venue.network.join([on])
+    venue.join([on])
     venue.restart(on)
   }
 

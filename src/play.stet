@@ -51,9 +51,9 @@ pub fn Contest.perform(edit self, step: Step) -> List<Text> {
       verdict = if @venue.sync(max_ticks) { "in sync" } else { "still not in sync" }
       return @crashes_among(were_up) + ["{verdict} at tick {@venue.network.now}"]
     }
-    :network(conditions) => @venue.network.conditions = conditions
-    :split(tablets) => @venue.network.split(tablets)
-    :join(tablets) => @venue.network.join(tablets)
+    :network(conditions) => @venue.set_conditions(conditions)
+    :split(tablets) => @venue.split(tablets)
+    :join(tablets) => @venue.join(tablets)
     :crash(on, none) => @venue.crash(on)
     :crash(on, some(written)) => @venue.crash_in_next_save(on, written)
   }

@@ -2,7 +2,7 @@
 // returns what to save and what to send.
 import ./cuts { Gap, is_sealable }
 import ./edits { Edit, EntrantId, TabletId, Vector, head }
-import ./journal { Record, can_follow }
+import ./journal { Record, can_follow, can_replay }
 import ./ledger { Ledger, Seal }
 
 pub type Message =
@@ -24,6 +24,7 @@ pub type Tablet { pub readonly id: TabletId, pub readonly ledger: Ledger, last_a
     ledger.extends(@ledger.logs, old @ledger.logs)
       and (old @ledger.seals).is_prefix_of(@ledger.seals)
       and @ledger.entrant_count == old @ledger.entrant_count
+      and @id == old @id
   }
 
 // Starts a tablet from all that it has saved, which is nothing the first time.
@@ -34,6 +35,8 @@ pub fn Tablet.start(
   saved: [Record],
 ) -> Tablet {
   require id < tablet_count
+  proved require can_replay(saved, tablet_count, entrant_count)
+  claim never panics
   claim result.ledger.added == saved
   claim result.id == id
     and result.ledger.logs.size == tablet_count
@@ -46,6 +49,7 @@ pub fn Tablet.start(
       and tablet.ledger.logs.size == tablet_count
       and tablet.ledger.entrant_count == entrant_count
 
+    proof journal.start_can_be_replayed(saved, at + 1, tablet_count, entrant_count)
     if not tablet.add(record) {
       panic("a journal has only what was added before, in that order")
     }

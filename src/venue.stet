@@ -1,7 +1,7 @@
 // Runs the tablets over the simulated network, and crashes and restarts them.
 import ./edits { EntrantId, TabletId }
-import ./journal { Record }
-import ./network { Network }
+import ./journal { Record, can_replay }
+import ./network { Conditions, Network }
 import ./tablet { Effects, Refusal, Tablet }
 
 // One physical tablet. Only `journal` survives a crash.
@@ -16,10 +16,40 @@ pub data Device {
 pub type Outcome = confirmed(Record) | refused(Refusal) | down | crashed
 
 pub type Venue {
-  pub network: Network,
+  pub readonly network: Network,
   pub readonly devices: List<Device>,
   pub readonly crash_count: Int = 0,
-  entrant_count: Size,
+  pub readonly entrant_count: Size,
+}
+  // A tablet can restart from its journal, wherever a crash has cut that short.
+  claim every device in @devices { can_replay(device.journal, @devices.size, @entrant_count) }
+  // A running tablet has added exactly the records in its journal.
+  claim every id, device in @devices {
+    if device.tablet is some(running) {
+      running.id == id
+        and running.ledger.logs.size == @devices.size
+        and running.ledger.entrant_count == @entrant_count
+        and running.ledger.added == device.journal
+    }
+  }
+  // Nothing that has been saved is lost or altered.
+  claim every method { comes_after(self, old self) }
+
+pub spec fn comes_after(later: Venue, earlier: Venue) -> Bool {
+  later.entrant_count == earlier.entrant_count
+    and later.devices.size == earlier.devices.size
+    and every id, device in earlier.devices {
+      device.journal.is_prefix_of(later.devices[id].journal)
+    }
+}
+
+// `running` has been taken from its device, and has added just what `effects` says to save.
+spec fn has_stepped(venue: Venue, running: Tablet, effects: Effects) -> Bool {
+  running.id < venue.devices.size
+    and venue.devices[running.id].tablet is none
+    and running.ledger.logs.size == venue.devices.size
+    and running.ledger.entrant_count == venue.entrant_count
+    and running.ledger.added == venue.devices[running.id].journal + effects.save
 }
 
 pub fn Venue.new(tablet_count: Size, entrant_count: Size, seed: Int) -> Venue {
@@ -32,6 +62,12 @@ pub fn Venue.new(tablet_count: Size, entrant_count: Size, seed: Int) -> Venue {
 
 pub fn Venue.is_up(self, id: TabletId) -> Bool { @devices[id].tablet is not none }
 
+pub fn Venue.set_conditions(edit self, conditions: Conditions) { @network.conditions = conditions }
+
+pub fn Venue.split(edit self, tablets: [TabletId]) { @network.split(tablets) }
+
+pub fn Venue.join(edit self, tablets: [TabletId]) { @network.join(tablets) }
+
 pub fn Venue.enter_score(
   edit self,
   id: TabletId,
@@ -39,30 +75,78 @@ pub fn Venue.enter_score(
   entrant: EntrantId,
   points: Int,
 ) -> Outcome {
-  edit running = @devices[id].tablet else return :down
-  @confirm(id, running.enter_score(judge, entrant, points))
+  // A score is confirmed only once it's saved, and it's saved once.
+  claim if result is :confirmed(record) {
+    @devices[id].journal == (old @devices)[id].journal + [record]
+      and record is :scored(change)
+      and (change.author, change.judge, change.entrant, change.points)
+        == (id, judge, entrant, points)
+  }
+
+  claim if (old @devices)[id].tablet is not none and (old @devices)[id].crashes_after is none {
+    result is :confirmed(_)
+  }
+
+  var running = @devices[id].tablet.take() else return :down
+  effects = running.enter_score(judge, entrant, points)
+  @confirm(running, effects)
 }
 
 pub fn Venue.seal(edit self, id: TabletId, name: Str, cut: [Size]) -> Outcome {
-  edit running = @devices[id].tablet else return :down
-  effects = running.seal(name, cut) catch refusal { return :refused(refusal) }
-  @confirm(id, effects)
+  claim if result is :confirmed(record) {
+    @devices[id].journal == (old @devices)[id].journal + [record]
+      and record is :sealed(made)
+      and made.name == name
+      and made.cut == cut
+  }
+
+  claim if result is :refused(_) { identical(self, old self) }
+
+  var running = @devices[id].tablet.take() else return :down
+  effects = running.seal(name, cut) catch refusal {
+    @devices[id].tablet = running
+    return :refused(refusal)
+  }
+
+  @confirm(running, effects)
 }
 
-fn Venue.confirm(edit self, id: TabletId, take effects: Effects) -> Outcome {
-  record = effects.save[0]
-  @carry_out(id, effects)
+fn Venue.confirm(edit self, take running: Tablet, take effects: Effects) -> Outcome {
+  proved require has_stepped(self, running, effects)
+
+  (id, record) = (running.id, effects.save[0])
+  @carry_out(running, effects)
   if @is_up(id) { :confirmed(record) } else { :crashed }
 }
 
-fn Venue.carry_out(edit self, id: TabletId, take effects: Effects) {
+// A tablet is ahead of its journal until its step is saved. So it's taken from its device for each
+// step, and this puts it back, unless it crashes while saving.
+fn Venue.carry_out(edit self, take running: Tablet, take effects: Effects) {
+  proved require has_stepped(self, running, effects)
+  claim if @devices[running.id].tablet is not none {
+    @devices[running.id].journal == running.ledger.added
+  }
+
+  claim if (old @devices)[running.id].crashes_after is none {
+    @devices[running.id].tablet is not none
+  }
+
+  id = running.id
   if @devices[id].crashes_after is some(count) and not effects.save.is_empty() {
     @devices[id].journal.extend(effects.save.first_items(count))
-    @crash(id)
+    proof journal.start_can_be_replayed(
+      running.ledger.added,
+      @devices[id].journal.size,
+      @devices.size,
+      @entrant_count,
+    )
+    @devices[id].crashes_after = none
+    @crash_count += 1
     return
   }
 
   @devices[id].journal.extend(effects.save)
+  @devices[id].tablet = running
   for envelope in take effects.send { @network.send(envelope) }
 }
 
@@ -78,19 +162,23 @@ pub fn Venue.crash_in_next_save(edit self, id: TabletId, written: Size) {
 
 // A tablet that's running is crashed first.
 pub fn Venue.restart(edit self, id: TabletId) {
+  claim @devices[id].tablet is not none and @devices[id].journal == (old @devices)[id].journal
+
   @crash(id)
   @devices[id].tablet = Tablet.start(id, @devices.size, @entrant_count, @devices[id].journal)
 }
 
 pub fn Venue.tick(edit self) {
   for envelope in @network.advance() {
-    edit receiver = @devices[envelope.to].tablet else continue
-    @carry_out(envelope.to, receiver.receive(envelope.from, envelope.message))
+    var receiver = @devices[envelope.to].tablet.take() else continue
+    effects = receiver.receive(envelope.from, envelope.message)
+    @carry_out(receiver, effects)
   }
 
   for id in 0..@devices.size {
-    edit running = @devices[id].tablet else continue
-    @carry_out(id, running.tick())
+    var running = @devices[id].tablet.take() else continue
+    effects = running.tick()
+    @carry_out(running, effects)
   }
 }
 

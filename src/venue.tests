@@ -5,13 +5,13 @@ fn Venue.vector_at(self, id: Size) -> Vector? { @devices[id].tablet?.ledger.vect
 
 test "edits that were made apart reach everyone over a rough network" (seed: Int) {
   var venue = Venue.new(3, 1, seed)
-  venue.network.conditions = Conditions { loss: 50, repeat: 50, max_delay: 8 }
-  venue.network.split([2])
+  venue.set_conditions(Conditions { loss: 50, repeat: 50, max_delay: 8 })
+  venue.split([2])
   for id in 0..3 { expect venue.enter_score(id, id, 0, 5) is :confirmed(_) }
   expect venue.sync(1000)
   expect venue.vector_at(0) == [1, 1, 0] and venue.vector_at(2) == [0, 0, 1]
 
-  venue.network.join([2])
+  venue.join([2])
   expect venue.sync(1000)
   for id in 0..3 { expect venue.vector_at(id) == [1, 1, 1] }
 }
@@ -40,10 +40,10 @@ test "an edit that's cut short by a crash spreads only if it was saved" {
 
 test "a crash partway through a batch keeps its start, and the rest is fetched again" {
   var venue = Venue.new(2, 1, 1)
-  venue.network.split([1])
+  venue.split([1])
   for points in 0..3 { _ = venue.enter_score(0, 0, 0, points) }
   _ = venue.seal(0, "final", [3, 0])
-  venue.network.join([1])
+  venue.join([1])
   venue.crash_in_next_save(1, 2)
   expect venue.sync(100) and not venue.is_up(1)
 
@@ -55,7 +55,7 @@ test "a crash partway through a batch keeps its start, and the rest is fetched a
 
 test "syncing gives up if every message is lost" {
   var venue = Venue.new(2, 1, 1)
-  venue.network.conditions.loss = 100
+  venue.set_conditions(Conditions { loss: 100 })
   _ = venue.enter_score(0, 0, 0, 5)
   expect not venue.sync(50) and venue.network.now == 50
 }
