@@ -1,10 +1,26 @@
 // A tablet's saved state is a journal of records. This says what a journal stands for.
 import ./cuts { is_sealable }
-import ./edits { Edit }
+import ./edits { Edit, head }
 import ./ledger { Seal }
 
 // Records are also what tablets swap.
 pub type Record = scored(Edit) | sealed(Seal)
+
+pub spec fn maker(record: Record) -> Int {
+  match record {
+    :scored(change) => change.author
+    :sealed(_) => head
+  }
+}
+
+// The record is there, at its own position.
+pub spec fn is_held(record: Record, logs: [List<Edit>], seals: [Seal]) -> Bool {
+  match record {
+    :scored(change) =>
+      change.author < logs.size and logs[change.author].get(change.position()) == change
+    :sealed(seal) => seals.get(seal.position) == seal
+  }
+}
 
 // The journal's edits, as a log for each author.
 pub spec fn logs_in(saved: [Record], tablet_count: Size) -> [List<Edit>] {
@@ -64,5 +80,38 @@ pub proof fn start_can_be_replayed(
 
   if size < saved.size {
     start_can_be_replayed(saved[..saved.size - 1], size, tablet_count, entrant_count)
+  }
+}
+
+pub proof fn replay_holds_what_was_saved(
+  saved: [Record],
+  record: Record,
+  tablet_count: Size,
+  entrant_count: Int,
+) {
+  require can_replay(saved, tablet_count, entrant_count)
+  decreases saved.size
+  claim saved.has(record) == is_held(record, logs_in(saved, tablet_count), seals_in(saved))
+
+  if saved.size > 0 {
+    replay_holds_what_was_saved(saved[..saved.size - 1], record, tablet_count, entrant_count)
+  }
+}
+
+pub proof fn name_is_sealed_once(
+  saved: [Record],
+  a: Seal,
+  b: Seal,
+  tablet_count: Size,
+  entrant_count: Int,
+) {
+  require can_replay(saved, tablet_count, entrant_count)
+  require seals_in(saved).has(a), seals_in(saved).has(b)
+  decreases saved.size
+  claim a.name != b.name or a == b
+
+  earlier = saved[..saved.size - 1]
+  if seals_in(earlier).has(a) and seals_in(earlier).has(b) {
+    name_is_sealed_once(earlier, a, b, tablet_count, entrant_count)
   }
 }

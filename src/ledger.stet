@@ -3,7 +3,7 @@ part proofs/ledger
 
 import ./cuts { included, is_sealable }
 import ./edits { Edit, Vector }
-import ./journal { Record, can_follow, can_replay, logs_in, seals_in }
+import ./journal { Record, can_follow, can_replay, is_held, logs_in, seals_in }
 import ./ranking { Ranking }
 
 // Each tablet's edits, in the order that it made them.
@@ -23,6 +23,7 @@ pub type Ledger {
   // It holds just what was added, and replaying that would rebuild it.
   claim @logs == logs_in(@added, @logs.size) and @seals == seals_in(@added)
   claim can_replay(@added, @logs.size, @entrant_count)
+  claim every record: Record { @added.has(record) == is_held(record, @logs, @seals) }
   // No edit is held twice, or without the ones that its author made before it.
   claim every author, log in @logs {
     every position, change in log {
@@ -31,6 +32,7 @@ pub type Ledger {
   }
   // No seal is held with anything missing from its cut.
   claim every seal in @seals { is_sealable(@logs, seal.cut) }
+  claim every position, seal in @seals { seal.position == position }
   // A name is sealed only once.
   claim every j in 0..@seals.size {
     every i in 0..j { @seals[i].name != @seals[j].name }
@@ -162,9 +164,21 @@ pub proof fn same_seal_same_ranking(a: Ledger, b: Ledger, seal: Seal) {
   same_edits_included(a.logs, b.logs, seal.cut)
 }
 
+// Conflicts are settled in the same way on every tablet, whether or not the cut is sealed.
+pub proof fn same_cut_same_ranking(a: Ledger, b: Ledger, cut: [Size]) {
+  require holds(a.logs, cut), holds(b.logs, cut)
+  require agree(a.logs, b.logs), a.entrant_count == b.entrant_count
+  claim a.ranking_at(cut) == b.ranking_at(cut)
+
+  same_edits_included(a.logs, b.logs, cut)
+}
+
 // The edits that a tablet at `vector` lacks, in an order in which it can add them all.
 pub fn Ledger.edits_beyond(self, vector: [Size]) -> List<Edit> {
   require vector.size == @logs.size
+  claim every change: Edit {
+    result.has(change) == (is_held(:scored(change), @logs, @seals) and not change.is_within(vector))
+  }
 
   var lacked = List<Edit>()
   for author, log in @logs {

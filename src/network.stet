@@ -22,7 +22,12 @@ pub type Network {
   last_group: Int = 0,
   // By the tick at which they arrive, which the longest delay would take past an Int.
   in_flight: Map<i128, List<Envelope>> = Map(),
+  // Every message that was ever sent. It's only for proofs, and isn't stored.
+  pub readonly history: ProofOnly<List<Envelope>> = proof_only([]),
 }
+  claim every _, due in @in_flight {
+    every envelope in due { @history.has(envelope) }
+  }
 
 pub fn Network.new(tablet_count: Size, seed: Int) -> Network {
   Network { rng: random.new(seed), groups: List.filled(tablet_count, 0) }
@@ -41,6 +46,9 @@ pub fn Network.join(edit self, tablets: [TabletId]) {
 }
 
 pub fn Network.send(edit self, take envelope: Envelope) {
+  claim @history == old @history + [envelope]
+
+  @history = proof_only(@history + [envelope])
   @traffic.sent += 1
   if @rng.below(100) < @conditions.repeat {
     @traffic.repeated += 1
@@ -51,6 +59,8 @@ pub fn Network.send(edit self, take envelope: Envelope) {
 }
 
 fn Network.launch(edit self, take envelope: Envelope) {
+  proved require @history.has(envelope)
+
   if not @connects(envelope.from, envelope.to) or @rng.below(100) < @conditions.loss {
     @traffic.lost += 1
     return
@@ -62,6 +72,9 @@ fn Network.launch(edit self, take envelope: Envelope) {
 
 // Moves on one tick, and returns what arrives. A message needs contact at both ends of its trip.
 pub fn Network.advance(edit self) -> List<Envelope> {
+  // The network never makes a message up, or alters one.
+  claim @history == old @history and every envelope in result { @history.has(envelope) }
+
   @now += 1
   var arriving = @in_flight.swap_remove(@now) else return []
   due_count = arriving.size

@@ -15,6 +15,17 @@ pub data Envelope { from: TabletId, to: TabletId, message: Message }
 // Otherwise a restarted tablet could give a second edit the position of one that others hold.
 pub data Effects { save: List<Record> = [], send: List<Envelope> = [] }
 
+pub spec fn records_in(message: Message) -> [Record] {
+  if message is :news(records) { records } else { [] }
+}
+
+// Each record that's sent is one of these.
+pub spec fn sends_only(effects: Effects, records: [Record]) -> Bool {
+  every envelope in effects.send {
+    every record in records_in(envelope.message) { records.has(record) }
+  }
+}
+
 pub type Refusal = not_head | name_taken(cut: Vector) | incomplete(List<Gap>)
 
 pub type Tablet { pub readonly id: TabletId, pub readonly ledger: Ledger, last_asked: TabletId }
@@ -63,7 +74,7 @@ pub fn Tablet.enter_score(edit self, judge: TabletId, entrant: EntrantId, points
   claim result.save is [:scored(change)]
     and change == Edit { author: @id, seen: (old @ledger).vector(), judge, entrant, points }
     and @ledger.logs[@id] == (old @ledger.logs)[@id] + [change]
-  claim @ledger.added == old @ledger.added + result.save
+  claim @ledger.added == old @ledger.added + result.save and sends_only(result, result.save)
 
   @publish(:scored(Edit { author: @id, seen: @ledger.vector(), judge, entrant, points }))
 }
@@ -94,6 +105,7 @@ pub fn Tablet.seal(edit self, name: Str, cut: [Size]) -> Effects {
       and made.cut == cut
       and @ledger.seals == old @ledger.seals + [made]
       and @ledger.added == old @ledger.added + result.save
+      and sends_only(result, result.save)
   }
 
   if @id != head { fail Refusal.not_head }
@@ -105,7 +117,7 @@ pub fn Tablet.seal(edit self, name: Str, cut: [Size]) -> Effects {
 
 // Asks the next tablet in turn for news. Asking for ever is what makes up for lost messages.
 pub fn Tablet.tick(edit self) -> Effects {
-  claim @ledger.added == old @ledger.added and result.save.is_empty()
+  claim @ledger.added == old @ledger.added and result.save.is_empty() and sends_only(result, [])
 
   @last_asked = (@last_asked + 1) % @ledger.logs.size
   if @last_asked == @id { return Effects {} }
@@ -115,6 +127,10 @@ pub fn Tablet.tick(edit self) -> Effects {
 
 pub fn Tablet.receive(edit self, from: TabletId, message: Message) -> Effects {
   claim @ledger.added == old @ledger.added + result.save
+
+  // It makes nothing up: it saves only what it was sent, and sends only what it holds.
+  claim every record in result.save { records_in(message).has(record) }
+  claim sends_only(result, @ledger.added)
 
   match message {
     :have(vector, seal_count) => {
@@ -159,6 +175,8 @@ fn Tablet.publish(edit self, record: Record) -> Effects {
 
 // The seals come last, since they need the edits.
 fn Tablet.records_beyond(self, vector: [Size], seal_count: Size) -> List<Record> {
+  claim every record in result { @ledger.added.has(record) }
+
   @ledger.edits_beyond(vector).map(change => Record.scored(change))
     + @ledger.seals.filter(seal => seal.position >= seal_count).map(seal => Record.sealed(seal))
 }

@@ -1,8 +1,8 @@
 // Runs the tablets over the simulated network, and crashes and restarts them.
 import ./edits { EntrantId, TabletId }
-import ./journal { Record, can_replay }
+import ./journal { Record, can_replay, maker }
 import ./network { Conditions, Network }
-import ./tablet { Effects, Refusal, Tablet }
+import ./tablet { Effects, Refusal, Tablet, records_in, sends_only }
 
 // One physical tablet. Only `journal` survives a crash.
 pub data Device {
@@ -32,8 +32,19 @@ pub type Venue {
         and running.ledger.added == device.journal
     }
   }
+  // A record is saved by the tablet that made it before it's sent, or saved anywhere else.
+  claim every device in @devices {
+    every record in device.journal { is_saved_by_maker(record, @devices) }
+  }
+  claim every envelope in @network.history {
+    every record in records_in(envelope.message) { is_saved_by_maker(record, @devices) }
+  }
   // Nothing that has been saved is lost or altered.
   claim every method { comes_after(self, old self) }
+
+pub spec fn is_saved_by_maker(record: Record, devices: [Device]) -> Bool {
+  0 <= maker(record) < devices.size and devices[maker(record)].journal.has(record)
+}
 
 pub spec fn comes_after(later: Venue, earlier: Venue) -> Bool {
   later.entrant_count == earlier.entrant_count
@@ -50,6 +61,10 @@ spec fn has_stepped(venue: Venue, running: Tablet, effects: Effects) -> Bool {
     and running.ledger.logs.size == venue.devices.size
     and running.ledger.entrant_count == venue.entrant_count
     and running.ledger.added == venue.devices[running.id].journal + effects.save
+    and sends_only(effects, running.ledger.added)
+    and every record in effects.save {
+      maker(record) == running.id or is_saved_by_maker(record, venue.devices)
+    }
 }
 
 pub fn Venue.new(tablet_count: Size, entrant_count: Size, seed: Int) -> Venue {

@@ -1,0 +1,132 @@
+// The rules that span tablets and crashes. They follow from the claims on a Venue, so they hold
+// after any steps, on any network. `earlier` and `later` may be the same moment.
+import ./edits { Edit, TabletId }
+import ./journal { Record, is_held }
+import ./ledger { Ledger, Seal, agree, holds }
+import ./venue { Venue, comes_after }
+
+spec fn runs_on(held: Ledger, at: Venue, id: TabletId) -> Bool {
+  id < at.devices.size and at.devices[id].tablet is some(running) and running.ledger == held
+}
+
+// Each method of a Venue is claimed to keep `comes_after`, so any series of them does.
+pub proof fn steps_add_up(first: Venue, second: Venue, third: Venue) {
+  require comes_after(second, first), comes_after(third, second)
+  claim comes_after(first, first) and comes_after(third, first)
+}
+
+// Whenever a tablet is running, it holds all that it has ever saved.
+pub proof fn saved_record_is_never_lost(
+  earlier: Venue,
+  later: Venue,
+  id: TabletId,
+  held: Ledger,
+  record: Record,
+) {
+  require comes_after(later, earlier), runs_on(held, later, id)
+  require earlier.devices[id].journal.has(record)
+  claim is_held(record, held.logs, held.seals)
+}
+
+// A ranking that a tablet has held as sealed is the same there ever after, however often it
+// crashes.
+pub proof fn sealed_ranking_survives_crashes(
+  earlier: Venue,
+  later: Venue,
+  id: TabletId,
+  a: Ledger,
+  b: Ledger,
+  name: Str,
+) {
+  require comes_after(later, earlier), runs_on(a, earlier, id), runs_on(b, later, id)
+  claim if a.sealed_ranking(name) is some(sealed) { b.sealed_ranking(name) == sealed }
+
+  if a.seal_named(name) is some(seal) {
+    saved_record_is_never_lost(earlier, later, id, b, :sealed(seal))
+    one_ranking_for_each_name(earlier, later, id, id, a, b, name)
+  }
+}
+
+// Any two tablets that hold a seal of this name, at any two times, have the same cut and ranking.
+pub proof fn one_ranking_for_each_name(
+  earlier: Venue,
+  later: Venue,
+  one: TabletId,
+  other: TabletId,
+  a: Ledger,
+  b: Ledger,
+  name: Str,
+) {
+  require comes_after(later, earlier), runs_on(a, earlier, one), runs_on(b, later, other)
+  claim if a.seal_named(name) is some(first) and b.seal_named(name) is some(second) {
+    first == second and a.sealed_ranking(name) == b.sealed_ranking(name)
+  }
+
+  if a.seal_named(name) is some(first) and b.seal_named(name) is some(second) {
+    maker_holds(earlier, later, one, a, :sealed(first))
+    maker_holds(later, later, other, b, :sealed(second))
+    journal.name_is_sealed_once(
+      later.devices[0].journal,
+      first,
+      second,
+      later.devices.size,
+      later.entrant_count,
+    )
+    edits_agree(earlier, later, one, other, a, b)
+    ledger.same_seal_same_ranking(a, b, first)
+  }
+}
+
+// Any two tablets that hold a cut's edits have the same winners, losers and places at that cut.
+pub proof fn one_ranking_for_each_cut(
+  earlier: Venue,
+  later: Venue,
+  one: TabletId,
+  other: TabletId,
+  a: Ledger,
+  b: Ledger,
+  cut: [Size],
+) {
+  require comes_after(later, earlier), runs_on(a, earlier, one), runs_on(b, later, other)
+  require holds(a.logs, cut), holds(b.logs, cut)
+  claim a.ranking_at(cut) == b.ranking_at(cut)
+
+  edits_agree(earlier, later, one, other, a, b)
+  ledger.same_cut_same_ranking(a, b, cut)
+}
+
+// No two tablets ever hold different edits under one author and number.
+pub proof fn edits_agree(
+  earlier: Venue,
+  later: Venue,
+  one: TabletId,
+  other: TabletId,
+  a: Ledger,
+  b: Ledger,
+) {
+  require comes_after(later, earlier), runs_on(a, earlier, one), runs_on(b, later, other)
+  claim agree(a.logs, b.logs)
+
+  prove every author in 0..a.logs.size {
+    every position in 0..min(a.logs[author].size, b.logs[author].size) {
+      a.logs[author][position] == b.logs[author][position]
+    }
+  } by {
+    maker_holds(earlier, later, one, a, :scored(a.logs[author][position]))
+    maker_holds(later, later, other, b, :scored(b.logs[author][position]))
+  }
+}
+
+// What any tablet holds is in its maker's journal for good, even while that tablet is down.
+proof fn maker_holds(earlier: Venue, later: Venue, id: TabletId, held: Ledger, record: Record) {
+  require comes_after(later, earlier), runs_on(held, earlier, id)
+  require is_held(record, held.logs, held.seals)
+  claim 0 <= journal.maker(record) < later.devices.size
+
+  spec saved = later.devices[journal.maker(record)].journal
+  claim is_held(record, journal.logs_in(saved, later.devices.size), journal.seals_in(saved))
+
+  prove earlier.devices[id].journal.has(record)
+  prove venue.is_saved_by_maker(record, earlier.devices)
+  journal.replay_holds_what_was_saved(saved, record, later.devices.size, later.entrant_count)
+}
