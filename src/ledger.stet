@@ -1,6 +1,7 @@
 // What one tablet holds. It only ever grows.
 part proofs/ledger
 
+import ./conflicts { stands }
 import ./cuts { included, is_sealable }
 import ./edits { Edit, Vector }
 import ./journal { Record, can_follow, can_replay, is_held, logs_in, seals_in }
@@ -115,6 +116,14 @@ pub fn Ledger.seal_named(self, name: Str) -> read Seal? {
 pub fn Ledger.ranking_at(self, cut: [Size]) -> Ranking {
   require cut.size == @logs.size
 
+  // A score has a winner exactly when the cut has an edit to it.
+  claim every row in result {
+    every judge, score in row.card.scores {
+      (score is none) == ranking.edits_to(included(@logs, cut), row.card.entrant, judge).is_empty()
+    }
+  }
+
+  proof each_score_has_an_edit_that_stands(self, cut)
   ranking.rank(cuts.edits_within(@logs, cut), @logs.size, @entrant_count)
 }
 

@@ -11,3 +11,67 @@ proof fn same_edits_included(a: [List<Edit>], b: [List<Edit>], cut: [Size]) {
     same_edits_included(a[..last], b[..last], cut[..last])
   }
 }
+
+proof fn each_score_has_an_edit_that_stands(held: Ledger, cut: [Size]) {
+  require cut.size == held.logs.size
+  claim every entrant in 0..held.entrant_count {
+    every judge in 0..held.logs.size {
+      rivals = ranking.edits_to(included(held.logs, cut), entrant, judge)
+      rivals.is_empty() or any change in rivals { stands(change, rivals) }
+    }
+  } by {
+    rivals = ranking.edits_to(included(held.logs, cut), entrant, judge)
+    prove every change in rivals { held.added.has(:scored(change)) } by {
+      cut_fixes_what_counts(held, cut, change)
+    }
+
+    latest_rival_stands(held.added, rivals, held.logs.size, held.entrant_count)
+  }
+}
+
+// Edits can't replace each other in a circle, since none has seen one that was added after it.
+proof fn latest_rival_stands(
+  saved: [Record],
+  rivals: [Edit],
+  tablet_count: Size,
+  entrant_count: Int,
+) {
+  require can_replay(saved, tablet_count, entrant_count)
+  require every change in rivals { saved.has(:scored(change)) }
+  decreases saved.size
+  claim rivals.is_empty() or any change in rivals { stands(change, rivals) }
+
+  if saved.last() is some(last) {
+    earlier = saved[..saved.size - 1]
+    if last is :scored(change) and rivals.has(change) {
+      prove every rival in rivals {
+        rival.seen.size == tablet_count and rival.seen[change.author] <= change.position()
+      } by {
+        if rival != change {
+          has_seen_only_what_is_saved(earlier, rival, tablet_count, entrant_count)
+        }
+      }
+
+      prove stands(change, rivals)
+    } else {
+      latest_rival_stands(earlier, rivals, tablet_count, entrant_count)
+    }
+  }
+}
+
+proof fn has_seen_only_what_is_saved(
+  saved: [Record],
+  change: Edit,
+  tablet_count: Size,
+  entrant_count: Int,
+) {
+  require can_replay(saved, tablet_count, entrant_count), saved.has(:scored(change))
+  decreases saved.size
+  claim change.seen.size == tablet_count
+    and every author, count in change.seen { count <= logs_in(saved, tablet_count)[author].size }
+
+  earlier = saved[..saved.size - 1]
+  if earlier.has(:scored(change)) {
+    has_seen_only_what_is_saved(earlier, change, tablet_count, entrant_count)
+  }
+}
