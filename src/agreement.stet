@@ -1,8 +1,9 @@
 // The rules that span tablets and crashes. They follow from the claims on a Venue, so they hold
 // after any steps, on any network. `earlier` and `later` may be the same moment.
 import ./edits { Edit, TabletId }
-import ./journal { Record, is_held }
+import ./journal { Record, can_follow, can_replay, is_held, logs_in, seals_in }
 import ./ledger { Ledger, Seal, agree, holds }
+import ./tablet { is_beyond }
 import ./venue { Venue, comes_after }
 
 spec fn runs_on(held: Ledger, at: Venue, id: TabletId) -> Bool {
@@ -117,6 +118,51 @@ pub proof fn edits_agree(
   }
 }
 
+// Syncing can't get stuck. If the peer holds anything that the asker lacks, then some record that
+// `Tablet.receive` is claimed to reply with is one that the asker can take.
+pub proof fn reply_has_something_to_take(
+  at: Venue,
+  one: TabletId,
+  other: TabletId,
+  asker: Ledger,
+  peer: Ledger,
+) {
+  require runs_on(asker, at, one), runs_on(peer, at, other)
+  require any record in peer.added { not asker.added.has(record) }
+  claim any record in peer.added {
+    is_beyond(record, asker.vector(), asker.seals.size)
+      and can_follow(record, asker.logs, asker.seals, asker.entrant_count)
+  }
+
+  // The first one that it lacks depends only on what it holds.
+  first = peer.added.find_where(record => not asker.added.has(record)) else return
+  record = peer.added[first]
+  earlier = peer.added[..first]
+  journal.start_can_be_replayed(peer.added, first + 1, at.devices.size, at.entrant_count)
+  prove can_replay(earlier, at.devices.size, at.entrant_count)
+  prove can_follow(record, logs_in(earlier, at.devices.size), seals_in(earlier), at.entrant_count)
+  ledger.holds_replay(asker, earlier)
+  edits_agree(at, at, one, other, asker, peer)
+  seals_agree(at, one, other, asker, peer)
+  prove is_held(record, peer.logs, peer.seals) and not is_held(record, asker.logs, asker.seals)
+  if record is :sealed(seal) {
+    prove asker.seals == seals_in(earlier)
+    ledger.stays_sealable(logs_in(earlier, at.devices.size), asker.logs, seal.cut)
+  }
+
+  prove can_follow(record, asker.logs, asker.seals, asker.entrant_count)
+}
+
+proof fn seals_agree(at: Venue, one: TabletId, other: TabletId, a: Ledger, b: Ledger) {
+  require runs_on(a, at, one), runs_on(b, at, other)
+  claim every position in 0..min(a.seals.size, b.seals.size) {
+    a.seals[position] == b.seals[position]
+  } by {
+    maker_holds(at, at, one, a, :sealed(a.seals[position]))
+    maker_holds(at, at, other, b, :sealed(b.seals[position]))
+  }
+}
+
 // What any tablet holds is in its maker's journal for good, even while that tablet is down.
 proof fn maker_holds(earlier: Venue, later: Venue, id: TabletId, held: Ledger, record: Record) {
   require comes_after(later, earlier), runs_on(held, earlier, id)
@@ -124,7 +170,7 @@ proof fn maker_holds(earlier: Venue, later: Venue, id: TabletId, held: Ledger, r
   claim 0 <= journal.maker(record) < later.devices.size
 
   spec saved = later.devices[journal.maker(record)].journal
-  claim is_held(record, journal.logs_in(saved, later.devices.size), journal.seals_in(saved))
+  claim is_held(record, logs_in(saved, later.devices.size), seals_in(saved))
 
   prove earlier.devices[id].journal.has(record)
   prove venue.is_saved_by_maker(record, earlier.devices)

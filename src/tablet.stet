@@ -19,6 +19,14 @@ pub spec fn records_in(message: Message) -> [Record] {
   if message is :news(records) { records } else { [] }
 }
 
+// A tablet that holds this many edits and seals lacks the record.
+pub spec fn is_beyond(record: Record, vector: [Size], seal_count: Int) -> Bool {
+  match record {
+    :scored(change) => change.position() >= (vector.get(change.author) else 0)
+    :sealed(seal) => seal.position >= seal_count
+  }
+}
+
 // Each record that's sent is one of these.
 pub spec fn sends_only(effects: Effects, records: [Record]) -> Bool {
   every envelope in effects.send {
@@ -118,6 +126,14 @@ pub fn Tablet.seal(edit self, name: Str, cut: [Size]) -> Effects {
 // Asks the next tablet in turn for news. Asking for ever is what makes up for lost messages.
 pub fn Tablet.tick(edit self) -> Effects {
   claim @ledger.added == old @ledger.added and result.save.is_empty() and sends_only(result, [])
+  claim @last_asked == (old @last_asked + 1) % @ledger.logs.size
+  claim if @last_asked != @id {
+    result.send is [asking]
+      and (asking.from, asking.to) == (@id, @last_asked)
+      and asking.message is :have(vector, seal_count)
+      and vector == @ledger.vector()
+      and seal_count == @ledger.seals.size
+  }
 
   @last_asked = (@last_asked + 1) % @ledger.logs.size
   if @last_asked == @id { return Effects {} }
@@ -131,6 +147,22 @@ pub fn Tablet.receive(edit self, from: TabletId, message: Message) -> Effects {
   // It makes nothing up: it saves only what it was sent, and sends only what it holds.
   claim every record in result.save { records_in(message).has(record) }
   claim sends_only(result, @ledger.added)
+
+  // It answers a tablet that asks with all that that one lacks.
+  claim if message is :have(vector, seal_count) {
+    every record in @ledger.added {
+      if is_beyond(record, vector, seal_count) {
+        result.send is [reply] and reply.to == from and records_in(reply.message).has(record)
+      }
+    }
+  }
+
+  // If it's sent anything that it can take, it takes something.
+  claim every record in records_in(message) {
+    if can_follow(record, old @ledger.logs, old @ledger.seals, @ledger.entrant_count) {
+      not result.save.is_empty()
+    }
+  }
 
   match message {
     :have(vector, seal_count) => {
@@ -175,7 +207,9 @@ fn Tablet.publish(edit self, record: Record) -> Effects {
 
 // The seals come last, since they need the edits.
 fn Tablet.records_beyond(self, vector: [Size], seal_count: Size) -> List<Record> {
-  claim every record in result { @ledger.added.has(record) }
+  claim every record: Record {
+    result.has(record) == (@ledger.added.has(record) and is_beyond(record, vector, seal_count))
+  }
 
   @ledger.edits_beyond(vector).map(change => Record.scored(change))
     + @ledger.seals.filter(seal => seal.position >= seal_count).map(seal => Record.sealed(seal))

@@ -75,3 +75,24 @@ proof fn has_seen_only_what_is_saved(
     has_seen_only_what_is_saved(earlier, change, tablet_count, entrant_count)
   }
 }
+
+// A ledger that has each of a journal's records, in whatever order, has all that it stands for.
+pub proof fn holds_replay(held: Ledger, saved: [Record]) {
+  require can_replay(saved, held.logs.size, held.entrant_count)
+  require every record in saved { held.added.has(record) }
+  decreases saved.size
+  claim extends(held.logs, logs_in(saved, held.logs.size))
+    and seals_in(saved).is_prefix_of(held.seals)
+
+  if saved.last() is some(last) {
+    holds_replay(held, saved[..saved.size - 1])
+    prove is_held(last, held.logs, held.seals)
+  }
+}
+
+pub proof fn stays_sealable(earlier: [List<Edit>], later: [List<Edit>], cut: [Size]) {
+  require is_sealable(earlier, cut), extends(later, earlier)
+  claim is_sealable(later, cut)
+
+  same_edits_included(earlier, later, cut)
+}
