@@ -3,9 +3,11 @@ import ./edits { TabletId }
 import ./ledger { Ledger }
 import ./report
 import ./script { Roster, Step }
-import ./venue { Outcome, Venue }
+import ./venue { Outcome, Venue, comes_after }
 
 pub type Contest { pub readonly roster: Roster, pub readonly venue: Venue }
+  // So the rules in agreement.stet hold between any two steps of a script.
+  claim every method { comes_after(@venue, old @venue) }
 
 pub fn Contest.new(take roster: Roster, seed: Int) -> Contest {
   Contest { venue: Venue.new(roster.judges.size, roster.entrants.size, seed), roster }
@@ -84,6 +86,17 @@ fn Contest.outcome_text(self, on: TabletId, subject: Str, outcome: Outcome) -> T
 }
 
 fn Contest.show(self, tablet: Str, held: Ledger, name: Text?) -> List<Text> {
+  // The ranking and the cut that are put into words are those of the seal that was asked for.
+  claim before report.ranking_lines(_, shown) {
+    if name is some(wanted) { held.sealed_ranking(wanted) == shown }
+  }
+
+  claim before report.vector_text(_, cut) {
+    if name is some(wanted) {
+      any seal in held.seals { seal.name == wanted and seal.cut == cut }
+    }
+  }
+
   wanted = name else return section(
     "standings on {tablet}, not sealed, at {report.vector_text(@roster, held.vector())}",
     report.ranking_lines(@roster, held.ranking_at(held.vector())),

@@ -115,7 +115,11 @@ pub fn Venue.seal(edit self, id: TabletId, name: Str, cut: [Size]) -> Outcome {
       and made.cut == cut
   }
 
-  claim if result is :refused(_) { identical(self, old self) }
+  // A running tablet's refusal is passed on as it is, and changes nothing.
+  claim every Tablet.seal failed why { result is :refused(given) and given == why }
+  claim if result is :refused(_) { Tablet.seal failed _ and identical(self, old self) }
+  claim (result is :down) == ((old @devices)[id].tablet is none)
+  claim if result is :crashed { (old @devices)[id].crashes_after is not none }
 
   var running = @devices[id].tablet.take() else return :down
   effects = running.seal(name, cut) catch refusal {
