@@ -93,7 +93,6 @@ pub proof fn one_ranking_for_each_cut(
   claim a.ranking_at(cut) == b.ranking_at(cut)
 
   edits_agree(earlier, later, one, other, a, b)
-  ledger.same_cut_same_ranking(a, b, cut)
 }
 
 // No two tablets ever hold different edits under one author and number.
@@ -139,8 +138,6 @@ pub proof fn reply_has_something_to_take(
   record = peer.added[first]
   earlier = peer.added[..first]
   journal.start_can_be_replayed(peer.added, first + 1, at.devices.size, at.entrant_count)
-  prove can_replay(earlier, at.devices.size, at.entrant_count)
-  prove can_follow(record, logs_in(earlier, at.devices.size), seals_in(earlier), at.entrant_count)
   ledger.holds_replay(asker, earlier)
   edits_agree(at, at, one, other, asker, peer)
   seals_agree(at, one, other, asker, peer)
@@ -172,7 +169,5 @@ proof fn maker_holds(earlier: Venue, later: Venue, id: TabletId, held: Ledger, r
   spec saved = later.devices[journal.maker(record)].journal
   claim is_held(record, logs_in(saved, later.devices.size), seals_in(saved))
 
-  prove earlier.devices[id].journal.has(record)
-  prove venue.is_saved_by_maker(record, earlier.devices)
   journal.replay_holds_what_was_saved(saved, record, later.devices.size, later.entrant_count)
 }

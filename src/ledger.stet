@@ -173,15 +173,6 @@ pub proof fn same_seal_same_ranking(a: Ledger, b: Ledger, seal: Seal) {
   same_edits_included(a.logs, b.logs, seal.cut)
 }
 
-// Conflicts are settled in the same way on every tablet, whether or not the cut is sealed.
-pub proof fn same_cut_same_ranking(a: Ledger, b: Ledger, cut: [Size]) {
-  require holds(a.logs, cut), holds(b.logs, cut)
-  require agree(a.logs, b.logs), a.entrant_count == b.entrant_count
-  claim a.ranking_at(cut) == b.ranking_at(cut)
-
-  same_edits_included(a.logs, b.logs, cut)
-}
-
 // The edits that a tablet at `vector` lacks, in an order in which it can add them all.
 pub fn Ledger.edits_beyond(self, vector: [Size]) -> List<Edit> {
   require vector.size == @logs.size

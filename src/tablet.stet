@@ -64,9 +64,6 @@ pub fn Tablet.start(
   var tablet = Tablet { id, ledger: Ledger.new(tablet_count, entrant_count), last_asked: id }
   for at, record in saved {
     invariant tablet.ledger.added == saved[..at]
-    invariant tablet.id == id
-      and tablet.ledger.logs.size == tablet_count
-      and tablet.ledger.entrant_count == entrant_count
 
     proof journal.start_can_be_replayed(saved, at + 1, tablet_count, entrant_count)
     if not tablet.add(record) {

@@ -51,8 +51,6 @@ proof fn latest_rival_stands(
           has_seen_only_what_is_saved(earlier, rival, tablet_count, entrant_count)
         }
       }
-
-      prove stands(change, rivals)
     } else {
       latest_rival_stands(earlier, rivals, tablet_count, entrant_count)
     }
@@ -84,15 +82,10 @@ pub proof fn holds_replay(held: Ledger, saved: [Record]) {
   claim extends(held.logs, logs_in(saved, held.logs.size))
     and seals_in(saved).is_prefix_of(held.seals)
 
-  if saved.last() is some(last) {
-    holds_replay(held, saved[..saved.size - 1])
-    prove is_held(last, held.logs, held.seals)
-  }
+  if saved.last() is some(last) { holds_replay(held, saved[..saved.size - 1]) }
 }
 
 pub proof fn stays_sealable(earlier: [List<Edit>], later: [List<Edit>], cut: [Size]) {
   require is_sealable(earlier, cut), extends(later, earlier)
   claim is_sealable(later, cut)
-
-  same_edits_included(earlier, later, cut)
 }
