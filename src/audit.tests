@@ -1,6 +1,6 @@
 // A ledger in which the head judge has given these points in turn, and perhaps sealed some of them.
-fn ledger_of(points: [Int], cut: Size? = none) -> Ledger {
-  var held = Ledger.new(1, 1)
+fn ledger_of(points: [Int], cut: Size? = none, entrant_count: Size = 1) -> Ledger {
+  var held = Ledger.new(1, entrant_count)
   for value in points {
     expect held.add_edit(Edit {
       author: 0,
@@ -24,6 +24,21 @@ test "the audit notices each kind of breach" {
   expect audit.observe(1, ledger_of([4])) fails :edit_differs
   expect audit.observe(2, ledger_of([5, 6], cut: 2)) fails :ranking_differs
   expect audit.observe(0, each(ledger_of([5], cut: 1), ledger_of([5, 6]))) fails :forgot
+}
+
+test "the audit looks past the first edit and the first seal" {
+  var first = ledger_of([5, 6], cut: 1), second = ledger_of([5, 6], cut: 1), audit = Audit.new()
+  expect first.add_seal(Seal { position: 1, name: "later", cut: [1] })
+  expect second.add_seal(Seal { position: 1, name: "later", cut: [2] })
+  audit.observe(0, first)
+  expect audit.observe(1, ledger_of([5, 7])) fails :edit_differs
+  expect audit.observe(2, second) fails :ranking_differs
+}
+
+test "the audit compares rankings, and not just the seals that they come from" {
+  var audit = Audit.new()
+  audit.observe(0, ledger_of([5], cut: 1))
+  expect audit.observe(1, ledger_of([5], cut: 1, entrant_count: 2)) fails :ranking_differs
 }
 
 test "a tablet may lag, until the end" {

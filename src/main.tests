@@ -83,6 +83,7 @@ test "each seal is shown at its own cut, whichever was sealed last" with scenari
       "show bo final",
       "show bo empty",
       "seal hana heat",
+      "log bo",
     ],
     [
       "hana#1 sets hana's score for Ada to 1, having seen hana=0 bo=0 cy=0",
@@ -102,6 +103,12 @@ test "each seal is shown at its own cut, whichever was sealed last" with scenari
       "  place  entrant  total  hana  bo  cy",
       "      1  Ada          0     -   -   -",
       "hana refuses to seal heat: it's already sealed at hana=1 bo=0 cy=0",
+      "bo holds 2 edits and 3 seals",
+      "  hana#1 sets hana's score for Ada to 1, having seen hana=0 bo=0 cy=0",
+      "  hana#2 sets hana's score for Ada to 2, having seen hana=1 bo=0 cy=0",
+      "  heat at hana=1 bo=0 cy=0",
+      "  final at hana=2 bo=0 cy=0",
+      "  empty at hana=0 bo=0 cy=0",
     ],
   )
 }
@@ -172,6 +179,17 @@ test "a seal that was saved just before a crash still counts" with scenarios {
   )
 }
 
+test "wait counts its ticks, and sync says who crashed during it" with scenarios {
+  expect_play(
+    ["wait 3", "crash cy saving 0", "score bo Ada 1", "sync"],
+    [
+      "bo#1 sets bo's score for Ada to 1, having seen hana=0 bo=0 cy=0",
+      "cy crashes while saving",
+      "in sync at tick 4",
+    ],
+  )
+}
+
 test "a script that can't be read isn't started" with scenarios {
   with_tool(() => {
     expect run_command("play -", input: "judges bo\nentrants Ada\nscore bo Ada 1\nwait")
@@ -193,6 +211,22 @@ test "random runs, and the options that can't go together" with scenarios {
     expect run_command("random --script --runs 2").exit_code == 2
     expect run_command("random --seed 9223372036854775807 --runs 2").exit_code == 2
     expect run_command("random --judges 0").exit_code == 2
+  })
+}
+
+test "the seed and the sizes on the command line are the ones that are played" with scenarios {
+  shape = Shape { judges: 2, entrants: 3, steps: 60 }
+  made_up = stress.run(shape, 7)
+  input = made_up.script.join("\n") + "\n"
+  with_tool(() => {
+    command = "random --seed 7 --judges 2 --entrants 3 --steps 60"
+    expect run_command("{command} --script") == CommandResult { stdout: input }
+    expect run_command("{command} --runs 2").stdout
+      == "seed 7: {made_up.summary()}\nseed 8: {stress.run(shape, 8).summary()}\n"
+
+    played = run_command("play - --seed 7", input: input).stdout
+    expect played.lines().has("in sync at tick {made_up.contest.venue.network.now}")
+    expect played != run_command("play -", input: input).stdout
   })
 }
 

@@ -35,7 +35,7 @@ test "an edit that's cut short by a crash spreads only if it was saved" {
 
   venue.restart(1)
   expect venue.sync(100)
-  expect venue.vector_at(0) == [0, written]
+  expect venue.vector_at(0) == [0, written] and venue.crash_count == 1
 }
 
 test "a crash partway through a batch keeps its start, and the rest is fetched again" {
