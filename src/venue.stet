@@ -138,7 +138,7 @@ fn Venue.confirm(edit self, take running: Tablet, take effects: Effects) -> Outc
   if @is_up(id) { :confirmed(record) } else { :crashed }
 }
 
-// A tablet is ahead of its journal until its step is saved. So it's taken from its device for each
+// A tablet is ahead of its journal until its step is saved. So it's taken from its device for the
 // step, and this puts it back, unless it crashes while saving.
 fn Venue.carry_out(edit self, take running: Tablet, take effects: Effects) {
   proved require has_stepped(self, running, effects)
@@ -194,10 +194,11 @@ pub fn Venue.tick(edit self) {
     @carry_out(receiver, effects)
   }
 
+  // A tablet's own tick saves nothing, so it can stay on its device, which is quicker.
   for id in 0..@devices.size {
-    var running = @devices[id].tablet.take() else continue
+    edit running = @devices[id].tablet else continue
     effects = running.tick()
-    @carry_out(running, effects)
+    for envelope in take effects.send { @network.send(envelope) }
   }
 }
 
