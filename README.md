@@ -55,29 +55,55 @@ name, and the first is the head judge. A word that starts with `#` begins a comm
 - **Seals.** Only the head judge's tablet seals, and only once for each name. A seal travels as a
   name and a cut. Each tablet takes it once it has the cut's edits, and works out the ranking itself.
 
-src/tablet.stet is the node, which is built on ledger, cuts, ranking and conflicts. The simulation
-is in src/network.stet and src/venue.stet.
+src/tablet.stet is the node, which is built on ledger, journal, cuts, ranking and conflicts. The
+simulation is in src/network.stet and src/venue.stet, and src/agreement.stet has the proofs that
+span tablets and crashes.
 
 ## What's proved
 
-- The head judge's tablet seals exactly when the name is new, it holds every edit in the cut, and
-  none of them depends on one outside it. No tablet holds a seal with anything missing.
-- The list of what's missing covers every absent edit, and every edit outside the cut that a held
-  one in it depends on. That it names no others, and its wording, are only tested.
-- While a tablet runs, no message, score or seal changes a ranking that it holds as sealed.
-- Two tablets that hold the same seal have the same ranking for it, provided that they never hold
-  different edits under one author and number.
-- A sealed ranking counts the edits in its cut and no others. It lists each entrant once, best
-  first, with a total that's the sum of their winning scores, and ties share a place.
-- A conflict's winner is an edit that nobody replaced, and is first in the order above. Every other
-  edit that nobody replaced is kept as a loser.
+These hold for any number of tablets, after any series of scores, seals, splits, crashes and
+restarts, whichever messages are lost, delayed or repeated. The numbers are the rules in NOTES.md.
+
+- **A sealed ranking never changes (1).** Once a tablet holds it, it holds the same one whenever
+  it's running, whatever arrives and however often it crashes, even partway through a save.
+- **It's the same everywhere (2).** Any two tablets that hold a seal of one name, at any two times,
+  have the same cut and ranking for it. Nor do they ever hold different edits under one number.
+- **Sealing (3).** The head judge's tablet seals exactly when the name is new, it holds every edit
+  in the cut, and none of them depends on one outside it. No tablet holds a seal with anything
+  missing. A refusal gives a true reason and changes nothing. Its list of what's missing has every
+  absent edit, every edit outside the cut that a held one in it depends on, and no others.
+- **Ranking (4).** A sealed ranking counts the edits in its cut and no others. It lists each entrant
+  once, best first, with a total that's the sum of their winning scores. Ties share a place, and
+  are in the order that the entrants were listed.
+- **Conflicts (5).** A score has a winner exactly when the cut has an edit to it. That's an edit
+  that nobody replaced, and is first in the order above. Every other edit that nobody replaced is
+  kept once as a loser. Tablets that hold a cut's edits agree on all this, even if it isn't sealed.
+- **Nothing confirmed is lost (6).** A score or a seal is saved before it's confirmed or sent. A
+  running tablet holds exactly what it has saved, each edit and seal once, so a restart gives the
+  same ledger back. Replaying a journal never panics.
+- **Syncing can't get stuck (6).** A tablet asks each peer in turn, and a peer replies with all that
+  it lacks. If it lacks anything, it takes at least one record from that reply.
+- `show` takes its cut and its ranking from the seal that was asked for, and the program exits with
+  1 exactly when a random run has reported a breach.
+
+## Where the proofs stop
+
+- They're about the simulation, in which a saved record is never torn or lost, and a message is
+  never forged or altered. A real disk or network would have to keep those promises.
+- They're about calls that return. Apart from replaying a journal, they don't rule out a panic, and
+  they don't cover running out of memory. Indexes and sums that the compiler couldn't prove safe
+  are checked at run time. So is a tablet's being able to add its own new record.
+- They end at the values that are put into words, and don't cover the words.
 
 ## What's only tested
 
-Whatever spans tablets or crashes is tested and not proved: that a restart brings back every
-confirmed edit and seal, that tablets never hold different edits under one number or different seals
-under one name, and that everything reaches everyone in the end. So are the order of tied entrants,
-that a score with any edits has a winner, reading scripts, and all that's printed.
+- That everything reaches everyone in the end. The steps of syncing are proved, but not that the
+  simulation delivers their messages, that one reply is enough, or what `sync` calls being in sync.
+- All that's printed, including that every gap, conflict and losing value appears, and that a seal
+  is printed the same on every tablet after every step.
+- Reading scripts and options, passing each step on to the right tablet, and how often the network
+  loses, delays and repeats.
+- That `random` audits a tablet after each step and all of them at the end, and that the audit
+  notices each kind of breach. The tablets never break a rule, so those tests plant one.
 
-The tests compare runs that are full of faults with a slow model that doesn't use vectors, and
-`random` audits each of its own runs. Each restart checks that its saved records can all be replayed.
+The tests also compare runs that are full of faults with a slow model that doesn't use vectors.
