@@ -143,7 +143,6 @@ pub proof fn reply_has_something_to_take(
   seals_agree(at, one, other, asker, peer)
   prove is_held(record, peer.logs, peer.seals) and not is_held(record, asker.logs, asker.seals)
   if record is :sealed(seal) {
-    prove asker.seals == seals_in(earlier)
     ledger.stays_sealable(logs_in(earlier, at.devices.size), asker.logs, seal.cut)
   }
 
