@@ -46,6 +46,28 @@ test "a refusal says why, and leaves the name free" with scenarios {
   )
 }
 
+test "a name can't be sealed again by typing it in another way" with scenarios {
+  again = each("cafe\u{301}", "caf\u{e9}\u{a0}", "caf\u{200b}\u{e9}")
+  expect_play(
+    [
+      "score hana Ada 1",
+      "seal hana caf\u{e9}",
+      "score hana Ada 2",
+      "seal hana {again}",
+      "show hana {again}",
+    ],
+    [
+      "hana#1 sets hana's score for Ada to 1, having seen hana=0 bo=0 cy=0",
+      "hana seals caf\u{e9} at hana=1 bo=0 cy=0",
+      "hana#2 sets hana's score for Ada to 2, having seen hana=1 bo=0 cy=0",
+      "hana refuses to seal caf\u{e9}: it's already sealed at hana=1 bo=0 cy=0",
+      "caf\u{e9} on hana, sealed at hana=1 bo=0 cy=0",
+      "  place  entrant  total  hana  bo  cy",
+      "      1  Ada          1     1   -   -",
+    ],
+  )
+}
+
 test "a refusal names every gap, of both kinds" with scenarios {
   expect_play(
     [
