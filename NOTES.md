@@ -22,7 +22,9 @@
 ## Other rules
 - Points are whole numbers of up to 64 bits, and may be negative. Use tenths for a scale like 8.5.
 - A score can be changed, but not removed.
-- The judges and entrants are fixed at the start. A name is one word with no `=`, and case matters.
+- The judges and entrants are fixed at the start.
+- A name is one word with no `=`, and case matters. Any kind of space ends a word. Names that differ
+  only in invisible characters, or in how an accent is typed, are one name, printed as first typed.
 - A whole script is read before any of it is played, so a mistake in it means no output.
 - Sealing a name again is refused even at the same cut. A refusal leaves a new name free.
 - A later seal's cut needn't include an earlier one's, and a cut may be empty.

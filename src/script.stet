@@ -1,4 +1,5 @@
 // Reads a script: who takes part in a contest, and then what happens, with one step on each line.
+import unicode
 import ./edits { EntrantId, TabletId, Vector }
 import ./network { Conditions, Delay, Percent }
 
@@ -42,6 +43,7 @@ table Keyword | usage: Str {
 
 pub fn parse(text: Str) -> Script {
   var roster = Roster { judges: [], entrants: [] }, steps = List<Step>()
+  var seal_names = Map<Text, Text>()
   lines = text.trim_prefix("\u{feff}").lines()
   for index, line in lines {
     words = words_before_comment(line)
@@ -54,7 +56,7 @@ pub fn parse(text: Str) -> Script {
       } else if roster.entrants.is_empty() {
         roster.entrants = parse_names("entrants", words)
       } else {
-        steps.push(roster.parse_step(words))
+        steps.push(with_first_spelling(roster.parse_step(words), edit seal_names))
       }
     } catch invalid {
       fail Mistake { line_number: index + 1, message: invalid.message }
@@ -68,10 +70,42 @@ pub fn parse(text: Str) -> Script {
   Script { roster, steps }
 }
 
+// Names with the same appearance are one name. This drops invisible characters, and gives each
+// accented letter one form. Unlike `unicode.name_key`, it keeps case.
+fn appearance(word: Str) -> Text {
+  if word.is_ascii() { return word }
+  var visible = ""
+  for c in word.chars {
+    // A mark that changes the text's direction stays, so that it's refused.
+    if c.is_unsafe_to_print() or not unicode.is_default_ignorable(c) { visible.push_char(c) }
+  }
+
+  unicode.nfc(visible)
+}
+
+// Tablets compare seals' names byte for byte, so each name reaches them as it was first typed.
+fn with_first_spelling(take step: Step, edit by_appearance: Map<Text, Text>) -> Step {
+  match step {
+    :seal(on, name, cut) => :seal(on, by_appearance.get_or_insert(appearance(name), name), cut)
+    :show(on, some(name)) => :show(on, by_appearance.get_or_insert(appearance(name), name))
+    else => step
+  }
+}
+
+// Any kind of space ends a word. An unusual line ending doesn't, so that it's refused.
+fn is_separator(c: Char) -> Bool {
+  c is '\t' | '\r' | '\u{c}' or (c.is_space() and not c.is_unsafe_to_print())
+}
+
 // A # inside a word is part of it, or `seal hana round#2 bo=1` would seal some other cut.
 fn words_before_comment(line: Str) -> List<Str> {
-  var words = line.words().list()
-  if words.find_where(word => word.starts_with("#")) is some(at) { words.truncate(at) }
+  var words = List<Str>()
+  for word in unicode.split_where(line, c => is_separator(c)) {
+    visible = appearance(word)
+    if visible.starts_with("#") { break }
+    if not visible.is_empty() { words.push(word) }
+  }
+
   words
 }
 
@@ -80,16 +114,23 @@ fn parse_names(keyword: Str, words: [Str]) -> List<Text> {
     fail Invalid { message: "expected {keyword} NAME..." }
   }
 
-  var names = Set<Text>()
+  var listed = Set<Text>()
   for name in words[1..] {
     if name.has('=') {
       fail Invalid { message: "the name {name} can't have an = in it" }
     }
 
-    if not names.add(name) { fail Invalid { message: "{name} is listed twice" } }
+    if not listed.add(appearance(name)) { fail Invalid { message: "{name} is listed twice" } }
   }
 
-  names.keys()
+  words[1..].map(name => "{name}")
+}
+
+// A name is usually typed as it was listed, which is quicker to find.
+fn find_name(listed: [Text], name: Str) -> Size? {
+  if listed.find_where(other => other == name) is some(at) { return at }
+  wanted = appearance(name)
+  listed.find_where(other => appearance(other) == wanted)
 }
 
 pub fn Roster.parse_step(self, words: [Str]) -> Step {
@@ -118,12 +159,11 @@ pub fn Roster.parse_step(self, words: [Str]) -> Step {
 }
 
 fn Roster.judge(self, name: Str) -> TabletId {
-  @judges.find_where(judge => judge == name) else fail Invalid { message: "{name} isn't a judge" }
+  find_name(@judges, name) else fail Invalid { message: "{name} isn't a judge" }
 }
 
 fn Roster.entrant(self, name: Str) -> EntrantId {
-  @entrants.find_where(entrant => entrant == name)
-    else fail Invalid { message: "{name} isn't an entrant" }
+  find_name(@entrants, name) else fail Invalid { message: "{name} isn't an entrant" }
 }
 
 // Without this, a seal whose name was forgotten would take part of its cut as the name.
@@ -161,7 +201,8 @@ fn parse_conditions(words: [Str]) -> Conditions {
 fn parse_pairs(words: [Str]) -> Map<Text, Text> {
   var pairs = Map<Text, Text>()
   for word in words {
-    (name, some(value)) = word.cut('=') else fail Invalid { message: "expected {word}=NUMBER" }
+    (typed, some(value)) = word.cut('=') else fail Invalid { message: "expected {word}=NUMBER" }
+    name = appearance(typed)
     if pairs.has(name) { fail Invalid { message: "{name} is given twice" } }
     pairs[name] = value
   }

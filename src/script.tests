@@ -11,6 +11,12 @@ fn mistake_in(text: Str) -> Text {
 
 expect parse(header).roster == Roster { judges: ["hana", "bo", "cy"], entrants: ["Ada", "Ben"] }
 
+test "a name keeps the invisible characters that shape it" {
+  name = "\u{639}\u{644}\u{6cc}\u{200c}\u{631}\u{636}\u{627}"
+  expect parse("judges {name}\nentrants {name}\nseal {name} {name}")
+    == Script { roster: Roster { judges: [name], entrants: [name] }, steps: [:seal(0, name, none)] }
+}
+
 test step_of {
   "score bo Ben -3"         => :score(1, 1, 1, -3)
   "score bo Ada 8 for cy"   => :score(1, 2, 0, 8)
@@ -40,6 +46,8 @@ test mistake_in {
   "judges bo bo"                   => "1: bo is listed twice"
   "judges b=o"                     => "1: the name b=o can't have an = in it"
   "judges b\u{1b}o"                => "1: it has a character that can't be shown"
+  "judges bo\u{2028}cy"            => "1: it has a character that can't be shown"
+  "judges \u{202e} bo"             => "1: it has a character that can't be shown"
   header + "dance"                 => "4: dance isn't a step"
   header + "split"                 => "4: expected split TABLET..."
   header + "score di Ada 1"        => "4: di isn't a judge"
