@@ -10,7 +10,11 @@ pub table Breach  | message: Str {
   left_behind     | "an edit or a seal never reached some tablet"
 }
 
-data Progress { vector: Vector, seal_count: Size }
+// A tablet is read again in full once it has had a glance for each this many records that it holds.
+const records_per_glance = 300
+
+// `glances` is how many there have been since the tablet was last read in full.
+data Progress { vector: Vector, seal_count: Size, glances: Int = 0 }
 
 // The Maps hold each edit and each seal as it was first seen, on any tablet.
 pub type Audit {
@@ -21,22 +25,42 @@ pub type Audit {
 
 pub fn Audit.new() -> Audit { Audit {} }
 
+// Checks all that the tablet holds.
 pub fn Audit.observe(edit self, id: TabletId, held: Ledger) {
-  if @progress.put(id, Progress { vector: held.vector(), seal_count: held.seals.size })
-      is some(was) {
-    if not ledger.holds(held.logs, was.vector) or held.seals.size < was.seal_count {
-      fail Breach.forgot
-    }
+  @note_progress(id, held, glances: 0)
+  @check_beyond(held, List.filled(held.logs.size, Size(0)), 0)
+}
+
+// Checks what's new on the tablet, and the rest often enough that a long history costs no more.
+pub fn Audit.glance(edit self, id: TabletId, held: Ledger) {
+  was = copy @progress.get(id) else return @observe(id, held)
+  glances = was.glances + 1
+  if glances * records_per_glance >= held.vector().sum() + held.seals.size {
+    return @observe(id, held)
   }
 
+  @note_progress(id, held, glances)
+  @check_beyond(held, was.vector, was.seal_count)
+}
+
+fn Audit.note_progress(edit self, id: TabletId, held: Ledger, glances: Int) {
+  now = Progress { vector: held.vector(), seal_count: held.seals.size, glances }
+  was = @progress.put(id, now) else return
+  if not ledger.holds(held.logs, was.vector) or held.seals.size < was.seal_count {
+    fail Breach.forgot
+  }
+}
+
+// Compares each record that's beyond these counts with how it was first seen.
+fn Audit.check_beyond(edit self, held: Ledger, vector: [Size], seal_count: Size) {
   for author, log in held.logs {
-    for position, change in log {
-      first = @edits.get_or_insert_by((author, position), () => change)
-      if first != change { fail Breach.edit_differs }
+    for position in vector[author]..log.size {
+      first = @edits.get_or_insert_by((author, position), () => log[position])
+      if first != log[position] { fail Breach.edit_differs }
     }
   }
 
-  for seal in held.seals {
+  for seal in held.seals[seal_count..] {
     shown = (copy seal, held.ranking_at(seal.cut))
     if @seals.get_or_insert(seal.name, shown) != shown { fail Breach.ranking_differs }
   }

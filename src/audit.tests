@@ -49,3 +49,29 @@ test "a tablet may lag, until the end" {
   audit.observe(1, ledger_of([5, 6], cut: 1))
   expect audit.check_all_arrived() succeeds
 }
+
+test "a glance at a long history notices at once what's new or lost" {
+  history = List.filled(1000, 5)
+  var audit = Audit.new()
+  audit.observe(0, ledger_of(history + [6], cut: 1))
+  audit.glance(1, ledger_of(history))
+  (held, breach) = each(
+    (ledger_of(history + [7]), Breach.edit_differs),
+    (ledger_of(history, cut: 2), Breach.ranking_differs),
+    (ledger_of(history[1..]), Breach.forgot),
+  )
+  expect audit.glance(1, held) fails found and found == breach
+}
+
+test "glances notice a changed old record, and at once up to 300 records" {
+  (record_count, glances_needed) = each((300, 1), (301, 2), (1000, 4))
+  history = List.filled(record_count - 1, 5)
+  (changed, breach) = each(
+    (ledger_of([4] + history[1..], cut: 1), Breach.edit_differs),
+    (ledger_of(history, cut: 1, entrant_count: 2), Breach.ranking_differs),
+  )
+  var audit = Audit.new()
+  audit.glance(0, ledger_of(history, cut: 1))
+  for _ in 1..glances_needed { audit.glance(0, changed) }
+  expect audit.glance(0, changed) fails found and found == breach
+}

@@ -44,14 +44,14 @@ fn Run.play_out(edit self, steps: Size, seed: Int, edit onlooker: Audit) {
   for index in 0..steps {
     (on, line) = choose_step(@contest, "round{index * round_count / steps + 1}", edit rng)
     @perform(line)
-    @observe(edit onlooker, on)
+    if @contest.venue.is_up(on) { onlooker.glance(on, @contest.ledger_of(on)) }
   }
 
   // With contact restored, everything has to reach everyone, though messages are still lost.
   @perform("join {judges.join(" ")}")
   for judge in judges { @perform("restart {judge}") }
   @perform("sync")
-  for on in 0..judges.size { @observe(edit onlooker, on) }
+  for on in 0..judges.size { onlooker.observe(on, @contest.ledger_of(on)) }
   onlooker.check_all_arrived()
   for seal in copy @contest.ledger_of(head).seals { @perform("show {judges[head]} {seal.name}") }
 }
@@ -60,10 +60,6 @@ fn Run.perform(edit self, line: Str) {
   step = @contest.roster.parse_step(line.words().list()) catch _ { panic("made a bad step") }
   _ = @contest.perform(step)
   @script.push(line)
-}
-
-fn Run.observe(self, edit onlooker: Audit, on: TabletId) {
-  if @contest.venue.devices[on].tablet is some(running) { onlooker.observe(on, running.ledger) }
 }
 
 // Returns a step, and the tablet to look at afterward.
