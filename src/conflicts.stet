@@ -17,8 +17,8 @@ pub fn precedence(change: Edit) -> Int {
   if change.author == head { -1 } else if change.author == change.judge { 0 } else { change.author }
 }
 
-// The head judge is never overruled, and a judge's own entry only by the head judge. Among the
-// rest, the first listed wins.
+// Among edits that stand, the head judge's never loses, and a judge's own entry loses only to the
+// head judge's. Among the rest, the first listed wins.
 pub proof fn authority_decides(a: Edit, b: Edit) {
   require a.judge == b.judge, a.author != b.author
 

@@ -115,6 +115,7 @@ pub fn Ledger.seal_named(self, name: Str) -> read Seal? {
 
 pub fn Ledger.ranking_at(self, cut: [Size]) -> Ranking {
   require cut.size == @logs.size
+  claim result == ranking.rank(included(@logs, cut), @logs.size, @entrant_count)
 
   // A score has a winner exactly when the cut has an edit to it.
   claim every row in result {

@@ -80,6 +80,7 @@ pub fn Tablet.enter_score(edit self, judge: TabletId, entrant: EntrantId, points
     and change == Edit { author: @id, seen: (old @ledger).vector(), judge, entrant, points }
     and @ledger.logs[@id] == (old @ledger.logs)[@id] + [change]
   claim @ledger.added == old @ledger.added + result.save and sends_only(result, result.save)
+  claim @last_asked == old @last_asked
 
   @publish(:scored(Edit { author: @id, seen: @ledger.vector(), judge, entrant, points }))
 }
@@ -91,6 +92,7 @@ pub fn Tablet.seal(edit self, name: Str, cut: [Size]) -> Effects {
       and (every held in old @ledger.seals { held.name != name })
       and is_sealable(old @ledger.logs, cut))
   claim if fails { self == old self }
+  claim @last_asked == old @last_asked
 
   // A refusal gives a true reason. It names all that's missing, and nothing that isn't.
   claim if fails :not_head { @id != head }
@@ -140,6 +142,7 @@ pub fn Tablet.tick(edit self) -> Effects {
 
 pub fn Tablet.receive(edit self, from: TabletId, message: Message) -> Effects {
   claim @ledger.added == old @ledger.added + result.save
+  claim @last_asked == old @last_asked  // Only a tick changes whose turn it is to be asked.
 
   // It makes nothing up: it saves only what it was sent, and sends only what it holds.
   claim every record in result.save { records_in(message).has(record) }

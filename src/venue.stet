@@ -115,6 +115,11 @@ pub fn Venue.seal(edit self, id: TabletId, name: Str, cut: [Size]) -> Outcome {
       and made.cut == cut
   }
 
+  // The tablet is asked for this very seal, so a refusal is about the cut that was named.
+  claim before Tablet.seal(asked, its_name, its_cut) {
+    asked.id == id and its_name == name and its_cut == cut
+  }
+
   // A running tablet's refusal is passed on as it is, and changes nothing.
   claim every Tablet.seal failed why { result is :refused(given) and given == why }
   claim if result is :refused(_) { Tablet.seal failed _ and identical(self, old self) }
