@@ -3,11 +3,24 @@
 ## Open questions
 - **What is "one score"?** The spec doesn't say. Here it's one judge's points for one entrant. Each
   judge has one tablet, and any tablet may enter or correct any judge's score, which is how edits
-  come to conflict.
+  come to conflict. So any judge can replace the head judge's entry once they've seen it, and only
+  `log` shows that. The alternative is to let only a score's own judge and the head judge edit it.
 - **Should an entrant whom some judge hasn't scored be ranked?** Here they are, and the missing
-  score adds nothing. It doesn't stop a seal.
+  score adds nothing. It doesn't stop a seal, and an entrant with no scores beats a negative total.
+  The alternative is to refuse the seal, or to list such entrants without a place.
+- **Should a seal with no counts warn of a tablet that's out of contact?** Here it doesn't. With bo
+  split off, `sync` says "in sync" and `seal hana final` leaves out bo's new scores for good. The
+  alternative is to require the counts, or to have `sync` name the tablets that it left out.
 - **Who seals if the head judge's tablet is lost for good?** Nobody. A second sealer who was out of
   contact could give one name two rankings.
+- **Should `#2` begin a comment?** Here it does, so `entrants Ada #12 Ben` lists only Ada, and
+  `seal hana round #2 bo=1` seals `round` at all that hana holds. The alternative is to refuse a `#`
+  that has no space after it.
+- **Should look-alike letters count as the same?** Here `final` with a Cyrillic `а` is another name,
+  and so is `Final`, so each can be sealed too. The alternative is to list the seals' names up front.
+- **Should a tablet wait for a reply before it asks again?** Here it doesn't, so a slow network
+  carries many copies of a backlog. Syncing 50,000 edits among ten tablets takes 0.2 GB at
+  `delay=5`, and 3.7 GB at `delay=500`. Backing off would save that, and slow recovery from losses.
 
 ## Rules that must always hold
 1. A sealed ranking never changes, whatever arrives later and whoever crashes.
@@ -30,7 +43,8 @@
 - A later seal's cut needn't include an earlier one's, and a cut may be empty.
 - A refusal can't say what an absent edit depends on, so a second try may be refused for that.
 - A score or a seal whose tablet crashes before confirming it counts if it was saved.
-- A step on a tablet that's down does nothing, and `score`, `seal`, `show` and `log` say so.
+- On a tablet that's down, `score`, `seal`, `show` and `log` do nothing, and say so. `split` and
+  `join` still move it.
 - Restarting a running tablet crashes it first. Any crash or restart cancels a `crash … saving`.
 - A message is lost if its tablets are out of contact when it's sent or when it's due.
 - Saved state is simulated too: nothing is written to the real disk, and a record is never torn.

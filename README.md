@@ -6,11 +6,12 @@ messages, and they crash and restart from what they've saved.
 
     stet build                                   # writes tmp/main
     tmp/main play examples/final.txt             # follows a script
-    tmp/main random --runs 100                   # plays made-up contests, and checks the rules
+    tmp/main random --runs 100                   # plays made-up contests, and audits them
     tmp/main random --seed 7 --script | tmp/main play - --seed 7    # shows one of them in full
 
-The same script and `--seed` always give the same output. The exit code is 1 if a random run breaks
-a rule, and 2 if the arguments or the script can't be read. A refused seal is ordinary output.
+The same script and `--seed` always give the same output. The exit code is 1 if a random run's
+audit finds an edit or a seal that differs, is lost or never arrives. It's 2 if the arguments or the
+script can't be read. A refused seal is ordinary output.
 These lines are from [examples/final.out](examples/final.out), where `bo#2` is bo's second edit:
 
     hana refuses to seal final: it lacks bo#1 to bo#2
@@ -53,7 +54,8 @@ name, and the first is the head judge. A word that starts with `#` begins a comm
   it also sends its vector to the next tablet in turn, which replies with what it lacks. A tablet
   takes an edit only after all that its author had seen.
 - **Seals.** Only the head judge's tablet seals, and only once for each name. A seal travels as a
-  name and a cut. Each tablet takes it once it has the cut's edits, and works out the ranking itself.
+  name and a cut. Each tablet takes it once it has the cut's edits and the earlier seals, and works
+  out the ranking itself.
 
 src/tablet.stet is the node, which is built on ledger, journal, cuts, ranking and conflicts. The
 simulation is in src/network.stet and src/venue.stet, and src/agreement.stet has the proofs that
@@ -75,14 +77,15 @@ restarts, whichever messages are lost, delayed or repeated. The numbers are the 
 - **Ranking (4).** A sealed ranking counts the edits in its cut and no others. It lists each entrant
   once, best first, with a total that's the sum of their winning scores. Ties share a place, and
   are in the order that the entrants were listed.
-- **Conflicts (5).** A score has a winner exactly when the cut has an edit to it. That's an edit
-  that nobody replaced, and is first in the order above. Every other edit that nobody replaced is
-  kept once as a loser. Tablets that hold a cut's edits agree on all this, even if it isn't sealed.
+- **Conflicts (5).** A score has a winner exactly when the cut has an edit to it. Of the edits
+  that nothing in the cut replaced, the first in the order above wins, and each other is kept once
+  as a loser. Tablets that hold a cut's edits agree on all this, even if it isn't sealed.
 - **Nothing confirmed is lost (6).** A score or a seal is saved before it's confirmed or sent. A
   running tablet holds exactly what it has saved, each edit and seal once, so a restart gives the
   same ledger back. Replaying a journal never panics.
-- **Syncing can't get stuck (6).** A tablet asks each peer in turn, and a peer replies with all that
-  it lacks. If it lacks anything, it takes at least one record from that reply.
+- **Each reply brings a tablet closer (6).** While it's running, a tablet asks each peer in turn, and
+  a peer replies with all that it lacks. If it lacks anything, it takes at least one record from
+  that reply.
 - `show` takes its cut and its ranking from the seal that was asked for, and the program exits with
   1 exactly when a random run has reported a breach.
 
@@ -94,6 +97,7 @@ restarts, whichever messages are lost, delayed or repeated. The numbers are the 
   they don't cover running out of memory. Indexes and sums that the compiler couldn't prove safe
   are checked at run time. So is a tablet's being able to add its own new record.
 - They end at the values that are put into words, and don't cover the words.
+- To them, two names are the same only if they match byte for byte.
 
 ## What's only tested
 
@@ -101,9 +105,12 @@ restarts, whichever messages are lost, delayed or repeated. The numbers are the 
   simulation delivers their messages, that one reply is enough, or what `sync` calls being in sync.
 - All that's printed, including that every gap, conflict and losing value appears, and that a seal
   is printed the same on every tablet after every step.
+- That a name is recognized however its accents are typed, and with invisible characters in it.
 - Reading scripts and options, passing each step on to the right tablet, and how often the network
   loses, delays and repeats.
 - That `random` audits a tablet after each step and all of them at the end, and that the audit
-  notices each kind of breach. The tablets never break a rule, so those tests plant one.
+  notices each kind of breach. The tablets never break a rule, so those tests plant one. The audit
+  compares tablets with each other and with their past, so it can't see a ranking that's wrong in
+  the same way everywhere.
 
 The tests also compare runs that are full of faults with a slow model that doesn't use vectors.
