@@ -1,26 +1,12 @@
 # Notes
 
 ## Open questions
-- **What is "one score"?** The spec doesn't say. Here it's one judge's points for one entrant. Each
-  judge has one tablet, and any tablet may enter or correct any judge's score, which is how edits
-  come to conflict. So any judge can replace the head judge's entry once they've seen it, and only
-  `log` shows that. The alternative is to let only a score's own judge and the head judge edit it.
-- **Should an entrant whom some judge hasn't scored be ranked?** Here they are, and the missing
-  score adds nothing. It doesn't stop a seal, and an entrant with no scores beats a negative total.
-  The alternative is to refuse the seal, or to list such entrants without a place.
 - **Should a seal with no counts warn of a tablet that's out of contact?** Here it doesn't. With bo
   split off, `sync` says "in sync" and `seal hana final` leaves out bo's new scores for good. The
   alternative is to require the counts, or to have `sync` name the tablets that it left out.
-- **Who seals if the head judge's tablet is lost for good?** Nobody. A second sealer who was out of
-  contact could give one name two rankings.
 - **Should `#2` begin a comment?** Here it does, so `entrants Ada #12 Ben` lists only Ada, and
   `seal hana round #2 bo=1` seals `round` at all that hana holds. The alternative is to refuse a `#`
   that has no space after it.
-- **Should look-alike letters count as the same?** Here `final` with a Cyrillic `а` is another name,
-  and so is `Final`, so each can be sealed too. The alternative is to list the seals' names up front.
-- **Should a tablet wait for a reply before it asks again?** Here it doesn't, so a slow network
-  carries many copies of a backlog. Syncing 50,000 edits among ten tablets takes 0.2 GB at
-  `delay=5`, and 3.7 GB at `delay=500`. Backing off would save that, and slow recovery from losses.
 
 ## Rules that must always hold
 1. A sealed ranking never changes, whatever arrives later and whoever crashes.
@@ -33,11 +19,17 @@
    tablet once they're back in contact.
 
 ## Other rules
+- A score is one judge's points for one entrant, and any tablet may edit it.
+- A missing score adds nothing to a total, so an entrant with no scores beats a negative total.
+- A seal with no counts takes all that the head judge's tablet holds, since she may have to do
+  without a lost tablet. Only her tablet seals.
+- A tablet asks again without waiting for a reply.
 - Points are whole numbers of up to 64 bits, and may be negative. Use tenths for a scale like 8.5.
 - A score can be changed, but not removed.
 - The judges and entrants are fixed at the start.
-- A name is one word with no `=`, and case matters. Any kind of space ends a word. Names that differ
-  only in invisible characters, or in how an accent is typed, are one name, printed as first typed.
+- A name is one word with no `=`. Any kind of space ends a word. Names that differ only in invisible
+  characters, or in how an accent is typed, are one name, printed as first typed.
+- A change of case, or a look-alike letter, makes another name.
 - A whole script is read before any of it is played, so a mistake in it means no output.
 - Sealing a name again is refused even at the same cut. A refusal leaves a new name free.
 - A later seal's cut needn't include an earlier one's, and a cut may be empty.

@@ -61,6 +61,14 @@ src/tablet.stet is the node, which is built on ledger, journal, cuts, ranking an
 simulation is in src/network.stet and src/venue.stet, and src/agreement.stet has the proofs that
 span tablets and crashes.
 
+## Limits
+
+- A change of case, or a look-alike letter from another alphabet, makes another name. So `final`,
+  `Final` and `final` with a Cyrillic `а` can each be sealed.
+- A tablet asks again without waiting for a reply, so a very slow network carries many copies of a
+  backlog, which takes much memory. Syncing 50,000 edits among ten tablets takes 0.2 GB at
+  `delay=5`, and 3.7 GB at `delay=500`.
+
 ## What's proved
 
 These hold for any number of tablets, after any series of scores, seals, splits, crashes and
