@@ -221,6 +221,45 @@ test "a script that can't be read isn't started" with scenarios {
   })
 }
 
+test "a word like #12 is refused, and nothing is played" with scenarios {
+  scored = "entrants Ada Ben\nscore bo Ada 5\nscore bo Ben 9\nwait 20"
+  (lines, line_number, word) = each(
+    ("entrants Ada #12 Ben\nshow hana", 2, "#12"),
+    ("{scored}\nseal hana round #2 bo=1", 6, "#2"),
+  )
+  with_tool(() => {
+    expect run_command("play -", input: "judges hana bo\n{lines}\n") == CommandResult {
+      exit_code: 2,
+      stderr: "tablets: line {line_number}: {word} can't start with #, "
+        + "and a comment needs a space after its #\n",
+    }
+  })
+}
+
+test "a comment is a whole line, or follows a # that stands alone" with scenarios {
+  input = [
+    "#Heat two",
+    "judges hana bo # the panel, #1 is head",
+    "entrants Ada no#12 #",
+    "  #score bo Ada 5",
+    "score hana no#12 4\t#\tfrom slip #7",
+    "seal hana round#2 hana=1",
+    "show hana round#2\n",
+  ]
+  output = [
+    "hana#1 sets hana's score for no#12 to 4, having seen hana=0 bo=0",
+    "hana seals round#2 at hana=1 bo=0",
+    "round#2 on hana, sealed at hana=1 bo=0",
+    "  place  entrant  total  hana  bo",
+    "      1  no#12        4     4   -",
+    "      2  Ada          0     -   -\n",
+  ]
+  with_tool(() => {
+    expect run_command("play -", input: input.join("\n"))
+      == CommandResult { stdout: output.join("\n") }
+  })
+}
+
 test "random runs, and the options that can't go together" with scenarios {
   with_tool(() => {
     summaries = run_command("random --seed 7 --runs 2 --steps 40")
