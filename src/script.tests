@@ -132,3 +132,70 @@ test "seals are the same exactly when their names look the same" (a: Name, b: Na
   expect again == first and shown == first
   expect (other == first) == (a == b)
 }
+
+// A script with every form of line.
+const every_form: List<Text> = [
+  "judges hana bo cy",
+  "entrants Ada Ben",
+  "score bo Ada 1",
+  "score bo Ada 1 for cy",
+  "seal hana final",
+  "seal hana final hana=1 bo=2",
+  "show bo",
+  "show bo final",
+  "log bo",
+  "network",
+  "network loss=1 repeat=2 delay=3",
+  "split bo cy",
+  "join bo cy",
+  "wait 1",
+  "sync",
+  "sync 1",
+  "crash bo",
+  "crash bo saving 1",
+  "restart bo",
+]
+
+fn with_line(index: Size, line: Str) -> Text {
+  var lines = copy every_form
+  lines[index] = line
+  lines.join("\n")
+}
+
+// Puts invisible characters around each of the word's own, and a space of any kind before it.
+fn disguised(word: Str, edit rng: random.Rng) -> Text {
+  var text = pick(spaces, edit rng) + pick(invisibles, edit rng)
+  for c in word.chars { text.add("{c}" + pick(invisibles, edit rng)) }
+  text
+}
+
+test "no word is ignored unless it's in a comment" (seed: Int) {
+  var rng = random.new(seed)
+  plain = parse(every_form.join("\n"))
+  for index, line in every_form {
+    words = line.words().list()
+    for at in 1..=words.size {
+      extra = pick(["", "#", "##", "x#"], edit rng) + pick(["7", "x", "cy=7", "#", "!"], edit rng)
+      if extra == "#" { continue }
+      longer = "{words[..at].join(" ")}{disguised(extra, edit rng)} {words[at..].join(" ")}"
+      text = with_line(index, longer)
+      expect mistake_in(text) != "none" or parse(text) != plain
+      if extra.starts_with("#") {
+        expect mistake_in(text)
+          == "{index + 1}: {extra} can't start with #, and a comment needs a space after its #"
+      }
+    }
+  }
+}
+
+test "a comment changes nothing, whatever it says" (remark: Text, seed: Int) {
+  var rng = random.new(seed)
+  plain = parse(every_form.join("\n"))
+  said = remark.replace("\n", " ")
+  for index, line in every_form {
+    hash = disguised("#", edit rng) + pick(["", "", "\u{200f}"], edit rng)
+    expect parse(with_line(index, line + hash)) == plain
+    expect parse(with_line(index, "{line}{hash}{pick(spaces, edit rng)}#1 {said}")) == plain
+    expect parse(with_line(index, "{hash}{said}\n{line}")) == plain
+  }
+}
