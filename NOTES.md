@@ -4,9 +4,9 @@
 - **Should a seal with no counts warn of a tablet that's out of contact?** Here it doesn't. With bo
   split off, `sync` says "in sync" and `seal hana final` leaves out bo's new scores for good. The
   alternative is to require the counts, or to have `sync` name the tablets that it left out.
-- **Should `#2` begin a comment?** Here it does, so `entrants Ada #12 Ben` lists only Ada, and
-  `seal hana round #2 bo=1` seals `round` at all that hana holds. The alternative is to refuse a `#`
-  that has no space after it.
+- **Is a mark that changes the text's direction "invisible" just before a `#`?** Here it's refused,
+  as it is anywhere outside a comment, since it can make a comment's words seem to come before the
+  `#`. After the `#` it makes no difference. The alternative is to ignore it there too.
 
 ## Rules that must always hold
 1. A sealed ranking never changes, whatever arrives later and whoever crashes.
@@ -17,6 +17,7 @@
 5. Conflicting edits have the same winner everywhere, and the losing value can still be seen.
 6. A score or a seal that a tablet has confirmed is never lost or counted twice, and reaches every
    tablet once they're back in contact.
+7. No word of a script is ignored unless it's in a comment.
 
 ## Other rules
 - A score is one judge's points for one entrant, and any tablet may edit it.

@@ -27,7 +27,11 @@ These lines are from [examples/final.out](examples/final.out), where `bo#2` is b
 ## Scripts
 
 A script begins with `judges NAME...` and `entrants NAME...`. Each judge has a tablet of the same
-name, and the first is the head judge. A word that starts with `#` begins a comment.
+name, and the first is the head judge.
+
+A comment is a line whose first word starts with `#`, or the rest of a line from a word that is `#`
+alone. Any other word that starts with `#`, such as `#12`, is a mistake, and nothing is played.
+Invisible characters make no difference to this. A `#` inside a word, as in `round#2`, is part of it.
 
 | Step | What it does |
 |-|-|
@@ -114,6 +118,7 @@ restarts, whichever messages are lost, delayed or repeated. The numbers are the 
 - All that's printed, including that every gap, conflict and losing value appears, and that a seal
   is printed the same on every tablet after every step.
 - That a name is recognized however its accents are typed, and with invisible characters in it.
+- That no word of a script is ignored unless it's in a comment (7).
 - Reading scripts and options, passing each step on to the right tablet, and how often the network
   loses, delays and repeats.
 - That `random` audits a tablet after each step and all of them at the end, and that the audit

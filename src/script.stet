@@ -46,9 +46,9 @@ pub fn parse(text: Str) -> Script {
   var seal_names = Map<Text, Text>()
   lines = text.trim_prefix("\u{feff}").lines()
   for index, line in lines {
-    words = words_before_comment(line)
-    if words.is_empty() { continue }
     {
+      words = words_before_comment(line)
+      if words.is_empty() { continue }
       if words.any(word => word.chars.any(c => c.is_unsafe_to_print())) {
         fail Invalid { message: "it has a character that can't be shown" }
       } else if roster.judges.is_empty() {
@@ -97,12 +97,19 @@ fn is_separator(c: Char) -> Bool {
   c is '\t' | '\r' | '\u{c}' or (c.is_space() and not c.is_unsafe_to_print())
 }
 
-// A # inside a word is part of it, or `seal hana round#2 bo=1` would seal some other cut.
+// A comment is a line that starts with #, or follows a # that stands alone. If `#2` or `round#2`
+// began one, a seal could lose the rest of its name and its cut.
 fn words_before_comment(line: Str) -> List<Str> {
   var words = List<Str>()
   for word in unicode.split_where(line, c => is_separator(c)) {
     visible = appearance(word)
-    if visible.starts_with("#") { break }
+    if visible.strip_prefix("#") is some(rest) {
+      if words.is_empty() or rest.chars.all(c => unicode.is_default_ignorable(c)) { break }
+      fail Invalid {
+        message: "{visible} can't start with #, and a comment needs a space after its #",
+      }
+    }
+
     if not visible.is_empty() { words.push(word) }
   }
 

@@ -22,7 +22,7 @@ test step_of {
   "score bo Ada 8 for cy"   => :score(1, 2, 0, 8)
   "seal hana final"         => :seal(0, "final", none)
   "seal hana a cy=2 hana=1" => :seal(0, "a", [1, 0, 2])
-  "seal hana a#2 bo=1 #b"   => :seal(0, "a#2", [0, 1, 0])
+  "seal hana a#2 bo=1 # b"  => :seal(0, "a#2", [0, 1, 0])
   "show cy"                 => :show(2, none)
   "show cy final"           => :show(2, "final")
   "log bo"                  => :log(1)
@@ -48,6 +48,7 @@ test mistake_in {
   "judges b\u{1b}o"                => "1: it has a character that can't be shown"
   "judges bo\u{2028}cy"            => "1: it has a character that can't be shown"
   "judges \u{202e} bo"             => "1: it has a character that can't be shown"
+  "judges bo \u{202e}# yc"         => "1: it has a character that can't be shown"
   header + "dance"                 => "4: dance isn't a step"
   header + "split"                 => "4: expected split TABLET..."
   header + "score di Ada 1"        => "4: di isn't a judge"
@@ -109,7 +110,7 @@ test "judges and entrants are the same exactly when they look the same" (
   b: Name,
   seed: Int,
 ) {
-  text = typed_script("judges A B #x\nentrants A B \nscore B A 1 for A\nseal A x B=2 ", a, b, seed)
+  text = typed_script("judges A B # x\nentrants A B \nscore B A 1 for A\nseal A x B=2 ", a, b, seed)
   if a == b {
     expect mistake_in(text).ends_with("is listed twice")
     return
@@ -126,7 +127,7 @@ test "a name can't be listed or counted twice, however it's typed" (name: Name, 
 }
 
 test "seals are the same exactly when their names look the same" (a: Name, b: Name, seed: Int) {
-  outline = "judges x\nentrants y\nseal x A \nseal x A x=1\nshow x A #z\nseal x B"
+  outline = "judges x\nentrants y\nseal x A \nseal x A x=1\nshow x A # z\nseal x B"
   [:seal(_, first, none), :seal(_, again, _), :show(_, some(shown)), :seal(_, other, none)] =
     parse(typed_script(outline, a, b, seed)).steps else panic("the steps were misread")
   expect again == first and shown == first
