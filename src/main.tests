@@ -212,6 +212,47 @@ test "wait counts its ticks, and sync says who crashed during it" with scenarios
   )
 }
 
+test "sync names each tablet that's down or out of contact with the head judge's" with scenarios {
+  steps = "split di bo\ncrash di\nsync\njoin bo di\nsync\nrestart di\nsync\n"
+  output = [
+    "in sync at tick 0",
+    "  bo is out of contact with hana",
+    "  di is down",
+    "in sync at tick 0",
+    "  di is down",
+    "di restarts from 0 records",
+    "in sync at tick 0\n",
+  ]
+  with_tool(() => {
+    expect run_command("play -", input: "judges hana bo cy di\nentrants Ada\n{steps}")
+      == CommandResult { stdout: output.join("\n") }
+  })
+}
+
+test "sync names them even if it gives up, and lost messages aren't lost contact" with scenarios {
+  expect_play(
+    ["network loss=100", "split cy", "score hana Ada 3", "sync 5"],
+    [
+      "hana#1 sets hana's score for Ada to 3, having seen hana=0 bo=0 cy=0",
+      "still not in sync at tick 5",
+      "  cy is out of contact with hana",
+    ],
+  )
+}
+
+test "sync goes by contact with the head judge's tablet even while that's down" with scenarios {
+  expect_play(
+    ["split hana bo", "crash hana saving 0", "score bo Ada 3", "sync"],
+    [
+      "bo#1 sets bo's score for Ada to 3, having seen hana=0 bo=0 cy=0",
+      "hana crashes while saving",
+      "in sync at tick 1",
+      "  hana is down",
+      "  cy is out of contact with hana",
+    ],
+  )
+}
+
 test "a script that can't be read isn't started" with scenarios {
   with_tool(() => {
     expect run_command("play -", input: "judges bo\nentrants Ada\nscore bo Ada 1\nwait")
