@@ -1,3 +1,4 @@
+import random
 import ./stress { Shape }
 
 // What `show` should print for a seal, whichever tablet it's on.
@@ -43,3 +44,53 @@ test "a seal is printed the same on every tablet, after every step" (seed: Int) 
 }
 
 test "that holds in a contest with several seals" { expect check_shows(1) >= 3 }
+
+// Plays a made-up contest with syncs of every length among its steps. Returns how many tablets that
+// "in sync" didn't name were compared with the head judge's.
+fn check_syncs(seed: Int) -> Int {
+  made_up = stress.run(Shape { judges: 4, entrants: 2, steps: 120 }, seed)
+  parsed = script.parse(made_up.script.join("\n"))
+  var contest = Contest.new(parsed.roster, seed), rng = random.stream(seed, 2), compared = 0
+
+  // For each tablet, the split that it's in, if any.
+  var splits = List.filled(4, -1)
+  for index, step in parsed.steps {
+    _ = contest.perform(step)
+    if step is :split(tablets) {
+      for on in tablets { splits[on] = index }
+    }
+
+    if step is :join(tablets) {
+      for on in tablets { splits[on] = -1 }
+    }
+
+    if rng.chance(0.7) { continue }
+
+    lines = contest.perform(:sync(rng.below(30))).filter(line => not line.ends_with("saving"))
+    logs = List.filled_by(4, on => contest.perform(:log(on)))
+    var left_out = List<Text>()
+    for on, log in logs {
+      is_named = lines.any(line => line.starts_with("  j{on + 1} "))
+      if lines[0].starts_with("in sync") and not is_named and logs[0] != ["j1 is down"] {
+        expect log[0].cut(' ').1 == logs[0][0].cut(' ').1 and log[1..] == logs[0][1..]
+        if on != 0 { compared += 1 }
+      }
+
+      if log == ["j{on + 1} is down"] {
+        left_out.push("  j{on + 1} is down")
+      } else if splits[on] != splits[0] {
+        left_out.push("  j{on + 1} is out of contact with j1")
+      }
+    }
+
+    expect lines[1..] == left_out
+  }
+
+  compared
+}
+
+test "sync names just those left out, and the rest hold what the head judge's does" (seed: Int) {
+  _ = check_syncs(seed)
+}
+
+test "that holds in a contest that's often in sync" { expect check_syncs(1) >= 20 }
