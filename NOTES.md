@@ -1,9 +1,6 @@
 # Notes
 
 ## Open questions
-- **Should a seal with no counts warn of a tablet that's out of contact?** Here it doesn't. With bo
-  split off, `sync` says "in sync" and `seal hana final` leaves out bo's new scores for good. The
-  alternative is to require the counts, or to have `sync` name the tablets that it left out.
 - **Is a mark that changes the text's direction "invisible" just before a `#`?** Here it's refused,
   as it is anywhere outside a comment, since it can make a comment's words seem to come before the
   `#`. After the `#` it makes no difference. The alternative is to ignore it there too.
@@ -18,6 +15,8 @@
 6. A score or a seal that a tablet has confirmed is never lost or counted twice, and reaches every
    tablet once they're back in contact.
 7. No word of a script is ignored unless it's in a comment.
+8. When `sync` says "in sync", every tablet that it doesn't name holds what the head judge's tablet
+   holds, if hers is running.
 
 ## Other rules
 - A score is one judge's points for one entrant, and any tablet may edit it.

@@ -43,9 +43,17 @@ Invisible characters make no difference to this. A `#` inside a word, as in `rou
 | `split TABLET...` | Leaves these tablets in contact only with each other |
 | `join TABLET...` | Returns them to the main group |
 | `wait TICKS` | Lets time pass. Messages move only during `wait` and `sync` |
-| `sync [TICKS]` | Waits until the running tablets that are in contact hold the same, for up to 10,000 ticks by default |
+| `sync [TICKS]` | Waits until the running tablets that are in contact hold the same, for up to 10,000 ticks by default. Then names those that it left out |
 | `crash TABLET [saving RECORDS]` | Crashes it now, or in its next save once that many edits and seals are written |
 | `restart TABLET` | Starts it again from what it saved |
+
+Whether or not it got in sync, `sync` ends with a line for each tablet that's down, or else out of
+contact with the head judge's, in the order that the judges were listed. A seal with no counts may
+lack their scores. Contact goes by `split` and `join` alone, even if the head judge's tablet is down.
+
+    in sync at tick 0
+      bo is out of contact with hana
+      di is down
 
 ## The rules
 

@@ -7,6 +7,7 @@ bo#2 sets bo's score for Ben to 9, having seen hana=2 bo=1 cy=1
 hana#3 sets bo's score for Ada to 7, having seen hana=2 bo=0 cy=1
 hana refuses to seal final: it lacks bo#1 to bo#2
 in sync at tick 15
+  cy is down
 hana refuses to seal final: hana#3 depends on cy#1, outside the cut
 hana seals final at hana=3 bo=2 cy=1
 bo#3 sets bo's score for Ben to 10, having seen hana=3 bo=2 cy=1

@@ -208,6 +208,7 @@ test "wait counts its ticks, and sync says who crashed during it" with scenarios
       "bo#1 sets bo's score for Ada to 1, having seen hana=0 bo=0 cy=0",
       "cy crashes while saving",
       "in sync at tick 4",
+      "  cy is down",
     ],
   )
 }

@@ -1,5 +1,5 @@
 // Carries out a script's steps, and says what came of each.
-import ./edits { TabletId }
+import ./edits { TabletId, head }
 import ./ledger { Ledger }
 import ./report
 import ./script { Roster, Step }
@@ -51,7 +51,8 @@ pub fn Contest.perform(edit self, step: Step) -> List<Text> {
     :sync(max_ticks) => {
       were_up = @running()
       verdict = if @venue.sync(max_ticks) { "in sync" } else { "still not in sync" }
-      return @crashes_among(were_up) + ["{verdict} at tick {@venue.network.now}"]
+      return @crashes_among(were_up)
+        + section("{verdict} at tick {@venue.network.now}", @left_out_lines())
     }
     :network(conditions) => @venue.set_conditions(conditions)
     :split(tablets) => @venue.split(tablets)
@@ -69,6 +70,20 @@ fn Contest.running(self) -> List<TabletId> {
 
 fn Contest.crashes_among(self, were_up: [TabletId]) -> List<Text> {
   were_up.filter(id => not @venue.is_up(id)).map(id => "{@roster.judges[id]} crashes while saving")
+}
+
+// Being in sync says nothing of a tablet that's down, or out of contact with the head judge's.
+fn Contest.left_out_lines(self) -> List<Text> {
+  var lines = List<Text>()
+  for on, tablet in @roster.judges {
+    if not @venue.is_up(on) {
+      lines.push(@down_text(on))
+    } else if not @venue.network.connects(on, head) {
+      lines.push("{tablet} is out of contact with {@roster.judges[head]}")
+    }
+  }
+
+  lines
 }
 
 fn Contest.down_text(self, on: TabletId) -> Text { "{@roster.judges[on]} is down" }
