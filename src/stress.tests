@@ -49,3 +49,34 @@ test "a run ends by looking at every tablet, and checking that everything arrive
   expect run(shape, 1, misled_onlooker(on: each(0, 1, 2), author: 0)).breach == :forgot
   expect run(shape, 1, misled_onlooker(on: 3, author: 0)).breach == :left_behind
 }
+
+// An onlooker who has seen all that every tablet holds.
+fn onlooker_of(contest: Contest) -> Audit {
+  var onlooker = Audit.new()
+  for on in 0..contest.roster.judges.size {
+    onlooker.observe(on, contest.ledger_of(on)) catch _ { panic("the tablets broke a rule") }
+  }
+
+  onlooker
+}
+
+// The same contest, except that its first score has other points.
+fn with_first_score_altered(played: Run, seed: Int) -> Contest {
+  var parsed = script.parse(played.script.join("\n")) catch _ { panic("made a bad script") }
+  first = parsed.steps.find_where(step => step is :score(..)) else panic("no score")
+  if edit parsed.steps[first] is :score(_, _, _, points) { points += 1 }
+  var contest = Contest.new(parsed.roster, seed)
+  for step in parsed.steps { _ = contest.perform(step) }
+  contest
+}
+
+test "an old edit that's altered in a long run is noticed before a second step can put it back" {
+  set_time_limit(120s)
+  honest = run(Shape { judges: 4, entrants: 5, steps: 3000 }, 1)
+  expect honest.breach is none and honest.contest.ledger_of(head).vector().sum() > 300
+
+  var onlooker = onlooker_of(honest.contest)
+  var altered = Run { script: [], contest: with_first_score_altered(honest, 1) }
+  expect altered.play_out(2, 1, edit onlooker) fails :edit_differs
+  expect altered.script.size == 2  // The network's conditions, and one step.
+}
