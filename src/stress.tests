@@ -80,3 +80,36 @@ test "an old edit that's altered in a long run is noticed before a second step c
   expect altered.play_out(2, 1, edit onlooker) fails :edit_differs
   expect altered.script.size == 2  // The network's conditions, and one step.
 }
+
+// Three judges have taken turns to give these points, the head judge has sealed her first `cut`
+// edits, and every tablet holds it all.
+fn synced_contest(points: [Int], cut: Size) -> Contest {
+  var contest = Contest.new(Roster { judges: ["j1", "j2", "j3"], entrants: ["e1"] }, 1)
+  for at, value in points { _ = contest.perform(:score(at % 3, at % 3, 0, value)) }
+  _ = contest.perform(:seal(head, "final", [cut, 0, 0]))
+  _ = contest.perform(:sync(100))
+  contest
+}
+
+type Alteration = old_edit | old_seal
+
+// A run whose tablets hold up to 1,500 edits, and an onlooker who saw one record as it was before.
+fn altered_run(alteration: Alteration, seed: Int) -> (Run, Audit, Breach) {
+  var rng = random.stream(seed, 2), points = List.filled(rng.between(1, 1500), 5)
+  onlooker = onlooker_of(synced_contest(points, cut: 1))
+  if alteration == :old_seal {
+    return (Run { script: [], contest: synced_contest(points, cut: 0) }, onlooker, :ranking_differs)
+  }
+
+  points[rng.below(points.size)] += 1
+  (Run { script: [], contest: synced_contest(points, cut: 1) }, onlooker, :edit_differs)
+}
+
+test "any altered record is noticed after one step, however much the tablet holds" (seed: Int) {
+  var (altered, onlooker, breach) = altered_run(each(Alteration.all), seed)
+  expect altered.play_out(20, seed, edit onlooker) fails found and found == breach
+
+  // A tablet that's down can't be audited, so only a crash can put that off.
+  steps = altered.script[1..]
+  expect steps.size == 1 or steps[0].starts_with("crash")
+}
