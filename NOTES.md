@@ -40,5 +40,3 @@
 - Restarting a running tablet crashes it first. Any crash or restart cancels a `crash … saving`.
 - A message is lost if its tablets are out of contact when it's sent or when it's due.
 - Saved state is simulated too: nothing is written to the real disk, and a record is never torn.
-- After each step, `random` audits all that one tablet holds. If that's over 300 records, it audits
-  the new ones, and the old ones less often: every tenth time for 3,000. It ends with a full audit.

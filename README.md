@@ -7,6 +7,7 @@ messages, and they crash and restart from what they've saved.
     stet build                                   # writes tmp/main
     tmp/main play examples/final.txt             # follows a script
     tmp/main random --runs 100                   # plays made-up contests, and audits them
+    tmp/main random --quick --steps 100000       # plays a long one, with a lighter audit
     tmp/main random --seed 7 --script | tmp/main play - --seed 7    # shows one of them in full
 
 The same script and `--seed` always give the same output. The exit code is 1 if a random run's
@@ -72,6 +73,18 @@ lack their scores. Contact goes by `split` and `join` alone, even if the head ju
 src/tablet.stet is the node, which is built on ledger, journal, cuts, ranking and conflicts. The
 simulation is in src/network.stet and src/venue.stet, and src/agreement.stet has the proofs that
 span tablets and crashes.
+
+## The audit
+
+Each step of `random` picks a tablet. After the step, if that tablet is running, the audit compares
+all that it holds, however much that is, with what any tablet has shown before. A run ends by
+joining, restarting and syncing all the tablets, and auditing each of them in full.
+
+That makes long runs slow. `random --quick` plays the same contests, prints the same lines and ends
+with the same full audit. But once a tablet holds over 300 records, it checks what's new or lost at
+each look, and rereads the old records less often: every tenth look for 3,000. **So `--quick` can
+miss a change to an old edit or a sealed ranking that's undone before the next full reading,** even
+if it's a restart that undoes it. It may report one that lasts some steps late.
 
 ## Limits
 

@@ -31,7 +31,8 @@ pub fn Audit.observe(edit self, id: TabletId, held: Ledger) {
   @check_beyond(held, List.filled(held.logs.size, Size(0)), 0)
 }
 
-// Checks what's new on the tablet, and the rest often enough that a long history costs no more.
+// Checks what's new on the tablet, and the rest so seldom that a long history costs no more. It
+// can miss a change to an old record that's soon undone.
 pub fn Audit.glance(edit self, id: TabletId, held: Ledger) {
   was = copy @progress.get(id) else return @observe(id, held)
   glances = was.glances + 1

@@ -23,6 +23,7 @@ data RandomOptions {
   entrants: Count = 5,  // how many entrants
   steps: Size = 300,    // how many steps in each run
   script: Bool,         // print the run as a script for play
+  quick: Bool,          // reread old records less often, which can miss a brief change
 }
   where seed <= Int.max_value() - (runs - 1), "--seed is too large for that many runs",
     runs == 1 or not script, "--script prints just one run"
@@ -46,7 +47,13 @@ fn play_script(file: cli.FileOrDash, seed: Int) -> u8 {
 }
 
 fn play_random(options: RandomOptions, make_run: fn(Shape, Int) -> Run) -> u8 {
-  shape = Shape { judges: options.judges, entrants: options.entrants, steps: options.steps }
+  shape = Shape {
+    judges: options.judges,
+    entrants: options.entrants,
+    steps: options.steps,
+    is_quick: options.quick,
+  }
+
   for offset in 0..options.runs {
     seed = options.seed + offset
     run = make_run(shape, seed)

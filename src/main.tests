@@ -333,13 +333,35 @@ test "the seed and the sizes on the command line are the ones that are played" w
   })
 }
 
+test "a long run prints the same with either audit" with scenarios {
+  set_time_limit(120s)
+  command = each("random", "random --quick")
+  with_tool(() => {
+    expect run_command("{command} --seed 1 --steps 3000") == CommandResult {
+      stdout: "seed 1: ok, 988 edits, 5 seals, 169 crashes, "
+        + "14,345 messages (4,678 repeated, 10,759 lost)\n",
+    }
+  })
+}
+
+test "a run is quick only if --quick is given" {
+  quick = each(false, true)
+  options = RandomOptions { steps: 0, script: false, quick }
+  exit_code = play_random(options, (shape, seed) => {
+    expect shape.is_quick == quick
+    stress.run(shape, seed)
+  })
+
+  expect exit_code == 0
+}
+
 // The tablets never break a rule, so this plants a breach in the run whose seed is 8.
 fn broken_at_seed_8(shape: Shape, seed: Int) -> Run {
   Run { ..stress.run(shape, seed), breach: if seed == 8 { Breach.forgot } else { none } }
 }
 
 test "random stops at a run that breaks a rule, and exits with 1" {
-  options = RandomOptions { seed: 7, runs: 3, judges: 1, steps: 0, script: false }
+  options = RandomOptions { seed: 7, runs: 3, judges: 1, steps: 0, script: false, quick: false }
   expect play_random(options, broken_at_seed_8) == 1
   expect Console.print.calls.map(call => call.args.t) == [
     "seed 7: ok, 0 edits, 0 seals, 1 crash, 0 messages (0 repeated, 0 lost)",
@@ -349,5 +371,6 @@ test "random stops at a run that breaks a rule, and exits with 1" {
 
 test "random --script exits with 1 only if its run breaks a rule" {
   (seed, exit_code) = each((7, 0), (8, 1))
-  expect play_random(RandomOptions { seed, steps: 5, script: true }, broken_at_seed_8) == exit_code
+  options = RandomOptions { seed, steps: 5, script: true, quick: false }
+  expect play_random(options, broken_at_seed_8) == exit_code
 }

@@ -9,7 +9,8 @@ import ./script { Roster }
 
 pub type Count = Int where it >= 1
 
-pub data Shape { judges: Count, entrants: Count, steps: Size }
+// A quick run plays the same contest, but only glances at a tablet after each step.
+pub data Shape { judges: Count, entrants: Count, steps: Size, is_quick: Bool = false }
 
 // `script` ends at the step where the breach was noticed, if there was one.
 pub data Run { script: List<Text>, contest: Contest, breach: Breach? = none }
@@ -19,6 +20,8 @@ const round_count = 5
 
 // The tablets never break a rule, so a test passes an `onlooker` who remembers another contest.
 pub fn run(shape: Shape, seed: Int, take onlooker: Audit = Audit.new()) -> Run {
+  claim if not shape.is_quick { Audit.glance never called }
+
   roster = Roster {
     judges: List.filled_by(shape.judges, index => "j{index + 1}"),
     entrants: List.filled_by(shape.entrants, index => "e{index + 1}"),
@@ -33,18 +36,23 @@ pub fn run(shape: Shape, seed: Int, take onlooker: Audit = Audit.new()) -> Run {
     contest: Contest.new(roster, seed),
   }
 
-  played.play_out(shape.steps, seed, edit onlooker) catch breach { played.breach = breach }
+  played.play_out(shape.steps, seed, edit onlooker, shape.is_quick) catch breach {
+    played.breach = breach
+  }
+
   played
 }
 
-fn Run.play_out(edit self, steps: Size, seed: Int, edit onlooker: Audit) {
+fn Run.play_out(edit self, steps: Size, seed: Int, edit onlooker: Audit, is_quick: Bool = false) {
   judges = copy @contest.roster.judges
   var rng = random.stream(seed, 1)  // The network has its own, so a replay needs only the lines.
   @perform("network loss={rng.below(60)} repeat={rng.below(40)} delay={rng.between(1, 10)}")
   for index in 0..steps {
     (on, line) = choose_step(@contest, "round{index * round_count / steps + 1}", edit rng)
     @perform(line)
-    if @contest.venue.is_up(on) { onlooker.glance(on, @contest.ledger_of(on)) }
+    if not @contest.venue.is_up(on) { continue }
+    held = @contest.ledger_of(on)
+    if is_quick { onlooker.glance(on, held) } else { onlooker.observe(on, held) }
   }
 
   // With contact restored, everything has to reach everyone, though messages are still lost.

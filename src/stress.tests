@@ -7,6 +7,12 @@ test "no random run breaks a rule" (judges: Few, entrants: Few, steps: u8, seed:
   expect run(Shape { judges, entrants, steps }, seed).breach is none
 }
 
+test "a quick run plays the same contest" (judges: Few, entrants: Few, seed: Int) {
+  shape = Shape { judges, entrants, steps: 1000 }
+  (full, quick) = (run(shape, seed), run(Shape { ..shape, is_quick: true }, seed))
+  expect quick.script == full.script and quick.summary() == full.summary()
+}
+
 test "a run's script repeats it, and meets each kind of trouble" {
   played = run(Shape { judges: 4, entrants: 3, steps: 600 }, 1)
   parsed = script.parse(played.script.join("\n"))
@@ -33,7 +39,7 @@ fn misled_onlooker(on: TabletId, author: TabletId) -> Audit {
 
 test "a run stops at the very step that contradicts the onlooker" {
   author = each(0, 1, 2)
-  shape = Shape { judges: 3, entrants: 1, steps: 200 }
+  shape = Shape { judges: 3, entrants: 1, steps: 200, is_quick: each(false, true) }
   seed = each(1, 2, 3)
   whole = run(shape, seed).script
   at = whole.find_where(line => line.starts_with("score j{author + 1} ")) else panic("no score")
@@ -45,7 +51,7 @@ test "a run stops at the very step that contradicts the onlooker" {
 }
 
 test "a run ends by looking at every tablet, and checking that everything arrived" {
-  shape = Shape { judges: 3, entrants: 1, steps: 0 }
+  shape = Shape { judges: 3, entrants: 1, steps: 0, is_quick: each(false, true) }
   expect run(shape, 1, misled_onlooker(on: each(0, 1, 2), author: 0)).breach == :forgot
   expect run(shape, 1, misled_onlooker(on: 3, author: 0)).breach == :left_behind
 }

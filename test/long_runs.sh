@@ -1,14 +1,14 @@
 #!/bin/sh
-# Checks that a long random run takes seconds.
+# Checks that a long run of random --quick takes seconds.
 set -eu
 
-timeout 60 "$PROGRAM" random --steps 100000 > out
+timeout 60 "$PROGRAM" random --quick --steps 100000 > out
 grep -q '^seed 1: ok,' out
 
 # Whatever a run's shape, it takes at most 15 times as long as playing its steps with no audit.
 check_shape() {
   start=$(date +%s)
-  timeout 60 "$PROGRAM" random --judges "$1" --entrants "$2" --steps "$3" --script > script
+  timeout 60 "$PROGRAM" random --quick --judges "$1" --entrants "$2" --steps "$3" --script > script
   audited=$(date +%s)
   "$PROGRAM" play script > out
   played=$(date +%s)
