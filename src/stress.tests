@@ -119,3 +119,18 @@ test "any altered record is noticed after one step, however much the tablet hold
   steps = altered.script[1..]
   expect steps.size == 1 or steps[0].starts_with("crash")
 }
+
+test "a run ends by noticing any altered record, with or without --quick" (seed: Int) {
+  var (altered, onlooker, breach) = altered_run(each(Alteration.all), seed)
+  expect altered.play_out(0, seed, edit onlooker, is_quick: each(false, true)) fails found
+    and found == breach
+}
+
+test "a long run ends by noticing an old edit that's altered, with or without --quick" {
+  set_time_limit(120s)
+  is_quick = each(false, true)
+  honest = run(Shape { judges: 4, entrants: 5, steps: 3000, is_quick }, 1)
+  var onlooker = onlooker_of(honest.contest)
+  var altered = Run { script: [], contest: with_first_score_altered(honest, 1) }
+  expect altered.play_out(0, 1, edit onlooker, is_quick) fails :edit_differs
+}
