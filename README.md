@@ -121,6 +121,8 @@ restarts, whichever messages are lost, delayed or repeated. The numbers are the 
   that reply.
 - `show` takes its cut and its ranking from the seal that was asked for, and the program exits with
   1 exactly when a random run has reported a breach.
+- Without `--quick`, a random run never uses the lighter audit. With or without it, a run passes only
+  if every tablet passes the full audit at the end. What that audit notices is only tested.
 
 ## Where the proofs stop
 
@@ -142,9 +144,9 @@ restarts, whichever messages are lost, delayed or repeated. The numbers are the 
 - That no word of a script is ignored unless it's in a comment (7).
 - Reading scripts and options, passing each step on to the right tablet, and how often the network
   loses, delays and repeats.
-- That `random` audits a tablet after each step and all of them at the end, and that the audit
-  notices each kind of breach. The tablets never break a rule, so those tests plant one. The audit
-  compares tablets with each other and with their past, so it can't see a ranking that's wrong in
-  the same way everywhere.
+- That `random` audits a tablet after each step, that `--quick` plays the same contests, and that the
+  audit notices each kind of breach, in however old a record. The tablets never break a rule, so
+  those tests plant one. The audit compares tablets with each other and with their past, so it can't
+  see a ranking that's wrong in the same way everywhere.
 
 The tests also compare runs that are full of faults with a slow model that doesn't use vectors.

@@ -44,6 +44,14 @@ pub fn run(shape: Shape, seed: Int, take onlooker: Audit = Audit.new()) -> Run {
 }
 
 fn Run.play_out(edit self, steps: Size, seed: Int, edit onlooker: Audit, is_quick: Bool = false) {
+  // A run passes only if every tablet passes a full audit after the closing sync.
+  claim if succeeds { Audit.check_all_arrived returned _ }
+  claim before Audit.check_all_arrived(_) {
+    every on in 0..(old @contest).roster.judges.size {
+      after Run.perform(_, _) returned _ { Audit.observe(id: on) returned _ }
+    }
+  }
+
   judges = copy @contest.roster.judges
   var rng = random.stream(seed, 1)  // The network has its own, so a replay needs only the lines.
   @perform("network loss={rng.below(60)} repeat={rng.below(40)} delay={rng.between(1, 10)}")
