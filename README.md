@@ -119,6 +119,9 @@ restarts, whichever messages are lost, delayed or repeated. The numbers are the 
 - **Each reply brings a tablet closer (6).** While it's running, a tablet asks each peer in turn, and
   a peer replies with all that it lacks. If it lacks anything, it takes at least one record from
   that reply.
+- **In sync (8).** When a wait for `sync` ends in sync, every running tablet that's in contact with
+  the head judge's holds exactly the edits and seals that hers does, if hers is running. That `sync`
+  prints that verdict, and names all the other tablets, is only tested.
 - `show` takes its cut and its ranking from the seal that was asked for, and the program exits with
   1 exactly when a random run has reported a breach.
 - Without `--quick`, a random run never uses the lighter audit. With or without it, a run passes only
@@ -137,7 +140,8 @@ restarts, whichever messages are lost, delayed or repeated. The numbers are the 
 ## What's only tested
 
 - That everything reaches everyone in the end. The steps of syncing are proved, but not that the
-  simulation delivers their messages, that one reply is enough, or what `sync` calls being in sync.
+  simulation delivers their messages, that one reply is enough, or what being in sync means for
+  tablets that are cut off from the head judge's, or while hers is down.
 - All that's printed, including that every gap, conflict and losing value appears, and that a seal
   is printed the same on every tablet after every step.
 - That a name is recognized however its accents are typed, and with invisible characters in it.

@@ -1,6 +1,6 @@
 // The rules that span tablets and crashes. They follow from the claims on a Venue, so they hold
 // after any steps, on any network. `earlier` and `later` may be the same moment.
-import ./edits { Edit, TabletId }
+import ./edits { Edit, TabletId, head }
 import ./journal { Record, can_follow, can_replay, is_held, logs_in, seals_in }
 import ./ledger { Ledger, Seal, agree, holds }
 import ./tablet { is_beyond }
@@ -115,6 +115,16 @@ pub proof fn edits_agree(
     maker_holds(earlier, later, one, a, :scored(a.logs[author][position]))
     maker_holds(later, later, other, b, :scored(b.logs[author][position]))
   }
+}
+
+// In sync, a running tablet that's in contact with the head judge's holds just what hers does.
+pub proof fn in_sync_with_head(at: Venue, id: TabletId, held: Ledger, hers: Ledger) {
+  require runs_on(held, at, id), runs_on(hers, at, head)
+  require at.is_in_sync(), at.network.connects(id, head)
+  claim held.logs == hers.logs and held.seals == hers.seals
+
+  edits_agree(at, at, id, head, held, hers)
+  seals_agree(at, id, head, held, hers)
 }
 
 // Syncing can't get stuck. If the peer holds anything that the asker lacks, then some record that

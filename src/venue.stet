@@ -1,5 +1,5 @@
 // Runs the tablets over the simulated network, and crashes and restarts them.
-import ./edits { EntrantId, TabletId }
+import ./edits { EntrantId, TabletId, head }
 import ./journal { Record, can_replay, maker }
 import ./network { Conditions, Network }
 import ./tablet { Effects, Refusal, Tablet, records_in, sends_only }
@@ -209,6 +209,17 @@ pub fn Venue.tick(edit self) {
 
 // Whether every two running tablets that are in contact hold the same edits and seals.
 pub fn Venue.is_in_sync(self) -> Bool {
+  claim if result {
+    every id, device in @devices {
+      if device.tablet is some(one)
+          and @devices[head].tablet is some(hers)
+          and @network.connects(id, head) {
+        one.ledger.vector() == hers.ledger.vector()
+          and one.ledger.seals.size == hers.ledger.seals.size
+      }
+    }
+  }
+
   for id, device in @devices {
     one = device.tablet else continue
     for peer in 0..id {
@@ -225,6 +236,8 @@ pub fn Venue.is_in_sync(self) -> Bool {
 
 // Lets time pass until the tablets are in sync. Returns false if `max_ticks` weren't enough.
 pub fn Venue.sync(edit self, max_ticks: Size) -> Bool {
+  claim result == @is_in_sync()
+
   for _ in 0..max_ticks {
     if @is_in_sync() { return true }
     @tick()
