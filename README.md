@@ -125,7 +125,8 @@ restarts, whichever messages are lost, delayed or repeated. The numbers are the 
 - `show` takes its cut and its ranking from the seal that was asked for, and the program exits with
   1 exactly when a random run has reported a breach.
 - Without `--quick`, a random run never uses the lighter audit. With or without it, a run passes only
-  if every tablet passes the full audit at the end. What that audit notices is only tested.
+  if the full audit passes for every tablet at the end. That it's given each tablet's own records,
+  and what it notices in them, are only tested.
 
 ## Where the proofs stop
 

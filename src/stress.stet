@@ -21,6 +21,7 @@ const round_count = 5
 // The tablets never break a rule, so a test passes an `onlooker` who remembers another contest.
 pub fn run(shape: Shape, seed: Int, take onlooker: Audit = Audit.new()) -> Run {
   claim if not shape.is_quick { Audit.glance never called }
+  claim if result.breach is none { Run.play_out returned _ }
 
   roster = Roster {
     judges: List.filled_by(shape.judges, index => "j{index + 1}"),
