@@ -33,6 +33,7 @@ name, and the first is the head judge.
 A comment is a line whose first word starts with `#`, or the rest of a line from a word that is `#`
 alone. Any other word that starts with `#`, such as `#12`, is a mistake, and nothing is played.
 Invisible characters make no difference to this. A `#` inside a word, as in `round#2`, is part of it.
+A mark that changes the text's direction is refused anywhere before a comment's `#`.
 
 | Step | What it does |
 |-|-|
@@ -84,7 +85,7 @@ That makes long runs slow. `random --quick` plays the same contests, prints the 
 with the same full audit. But once a tablet holds over 300 records, it checks what's new or lost at
 each look, and rereads the old records less often: every tenth look for 3,000. **So `--quick` can
 miss a change to an old edit or a sealed ranking that's undone before the next full reading,** even
-if it's a restart that undoes it. It may report one that lasts some steps late.
+if it's a restart that undoes it. A change that lasts may be reported some steps late.
 
 ## Limits
 
@@ -125,8 +126,8 @@ restarts, whichever messages are lost, delayed or repeated. The numbers are the 
 - `show` takes its cut and its ranking from the seal that was asked for, and the program exits with
   1 exactly when a random run has reported a breach.
 - Without `--quick`, a random run never uses the lighter audit. With or without it, a run passes only
-  if the full audit passes for every tablet at the end. That it's given each tablet's own records,
-  and what it notices in them, are only tested.
+  if the full audit passes for every tablet at the end. That the option reaches the run, that the
+  audit is given each tablet's own records, and what it notices in them, are only tested.
 
 ## Where the proofs stop
 
