@@ -1,9 +1,7 @@
 # Notes
 
 ## Open questions
-- **Is a mark that changes the text's direction "invisible" just before a `#`?** Here it's refused,
-  as it is anywhere outside a comment, since it can make a comment's words seem to come before the
-  `#`. After the `#` it makes no difference. The alternative is to ignore it there too.
+None.
 
 ## Rules that must always hold
 1. A sealed ranking never changes, whatever arrives later and whoever crashes.
@@ -12,11 +10,16 @@
    refusal says what's missing.
 4. Entrants are ranked by their totals from exactly the edits in the cut.
 5. Conflicting edits have the same winner everywhere, and the losing value can still be seen.
-6. A score or a seal that a tablet has confirmed is never lost or counted twice, and reaches every
-   tablet once they're back in contact.
+6. A score, a signature or a seal that a tablet has confirmed is never lost or counted twice, and
+   reaches every tablet once they're back in contact.
 7. No word of a script is ignored unless it's in a comment.
 8. When `sync` says "in sync", every tablet that it doesn't name holds what the head judge's tablet
    holds, if hers is running.
+9. A certified ranking has no blank and no conflict, and each score in it is the one that its
+   judge's own tablet showed at their latest signature in the cut.
+10. A seal's cards are the same on every tablet that holds it, and never change, whatever arrives
+    later and whoever crashes.
+11. Signing never changes a score, a total or a place.
 
 ## Other rules
 - A score is one judge's points for one entrant, and any tablet may edit it.
@@ -30,13 +33,15 @@
 - A name is one word with no `=`. Any kind of space ends a word. Names that differ only in invisible
   characters, or in how an accent is typed, are one name, printed as first typed.
 - A change of case, or a look-alike letter, makes another name.
+- A mark that changes the text's direction is refused before a `#`, although it's invisible.
 - A whole script is read before any of it is played, so a mistake in it means no output.
 - Sealing a name again is refused even at the same cut. A refusal leaves a new name free.
 - A later seal's cut needn't include an earlier one's, and a cut may be empty.
 - A refusal can't say what an absent edit depends on, so a second try may be refused for that.
-- A score or a seal whose tablet crashes before confirming it counts if it was saved.
-- On a tablet that's down, `score`, `seal`, `show` and `log` do nothing, and say so. `split` and
-  `join` still move it.
+- A score, a signature or a seal whose tablet crashes before confirming it counts if it was saved.
+- On a tablet that's down, `score`, `sign`, `seal`, `certify`, `show`, `cards` and `log` do nothing,
+  and say so. `split` and `join` still move it.
+- A refused `sign`, `seal` or `certify` saves nothing, so a `crash … saving` waits for the next save.
 - Restarting a running tablet crashes it first. Any crash or restart cancels a `crash … saving`.
 - A message is lost if its tablets are out of contact when it's sent or when it's due.
 - Saved state is simulated too: nothing is written to the real disk, and a record is never torn.
