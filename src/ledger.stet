@@ -119,8 +119,8 @@ pub fn Ledger.ranking_at(self, cut: [Size]) -> Ranking {
 
   // A score has a winner exactly when the cut has an edit to it.
   claim every row in result {
-    every judge, score in row.card.scores {
-      (score is none) == ranking.edits_to(included(@logs, cut), row.card.entrant, judge).is_empty()
+    every judge, score in row.tally.scores {
+      (score is none) == ranking.edits_to(included(@logs, cut), row.tally.entrant, judge).is_empty()
     }
   }
 

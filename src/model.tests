@@ -69,12 +69,12 @@ fn Model.ranking(self, counted: [Id]) -> List<Line> {
 
 fn lines_of(ranking: Ranking) -> List<Line> {
   ranking.map(row => {
-    points = row.card.scores.map(entered => {
+    points = row.tally.scores.map(entered => {
       score = entered else return List<Int>()
       [score.winner.points] + score.losers.map(loser => loser.points).sorted()
     })
 
-    Line { place: row.place, entrant: row.card.entrant, total: row.card.total, points }
+    Line { place: row.place, entrant: row.tally.entrant, total: row.tally.total, points }
   })
 }
 

@@ -3,9 +3,9 @@ import ./conflicts { Score }
 import ./edits { Edit, EntrantId }
 
 // `scores` has an item for each judge, which is none if that score hasn't been entered.
-pub data Card { entrant: EntrantId, scores: List<Score?>, total: i128 }
+pub data Tally { entrant: EntrantId, scores: List<Score?>, total: i128 }
 
-pub data Row { place: Int, card: Card }
+pub data Row { place: Int, tally: Tally }
 
 pub type Ranking = List<Row>
 
@@ -17,7 +17,7 @@ fn points_of(score: Score?) -> i128 {
   if score is some(entered) { entered.winner.points } else { 0 }
 }
 
-fn card_for(entrant: EntrantId, counted: [Edit], judge_count: Size) -> Card {
+fn tally_for(entrant: EntrantId, counted: [Edit], judge_count: Size) -> Tally {
   claim result.entrant == entrant and result.scores.size == judge_count
   claim every judge, score in result.scores {
     score == conflicts.resolve(edits_to(counted, entrant, judge))
@@ -31,25 +31,25 @@ fn card_for(entrant: EntrantId, counted: [Edit], judge_count: Size) -> Card {
     judge_count,
     judge => conflicts.resolve(own.filter(change => change.judge == judge)),
   )
-  Card { entrant, total: scores.sum(score => points_of(score)), scores }
+  Tally { entrant, total: scores.sum(score => points_of(score)), scores }
 }
 
 // Entrants who tie share a place, as in 1, 1, 3, and stay in the order that they were listed.
 pub fn rank(counted: [Edit], judge_count: Size, entrant_count: Size) -> Ranking {
   // Nobody is left out, or listed twice.
   claim result.size == entrant_count
-  claim every entrant in 0..entrant_count { result.any(row => row.card.entrant == entrant) }
+  claim every entrant in 0..entrant_count { result.any(row => row.tally.entrant == entrant) }
 
   // Each score is decided by the edits to that score, and by no others.
   claim every row in result {
-    row.card.scores.size == judge_count and every judge, score in row.card.scores {
-      score == conflicts.resolve(edits_to(counted, row.card.entrant, judge))
+    row.tally.scores.size == judge_count and every judge, score in row.tally.scores {
+      score == conflicts.resolve(edits_to(counted, row.tally.entrant, judge))
     }
   }
 
   // A total is the sum of the winning scores beside it.
   claim every row in result {
-    row.card.total == row.card.scores.sum(score => if score is some(entered) {
+    row.tally.total == row.tally.scores.sum(score => if score is some(entered) {
       entered.winner.points
     } else {
       0
@@ -58,24 +58,24 @@ pub fn rank(counted: [Edit], judge_count: Size, entrant_count: Size) -> Ranking 
 
   // An entrant's place is one more than the number who scored higher, and the best come first.
   claim every row in result {
-    row.place == 1 + result.count(other => other.card.total > row.card.total)
+    row.place == 1 + result.count(other => other.tally.total > row.tally.total)
   }
 
-  claim every i in 1..result.size { result[i - 1].card.total >= result[i].card.total }
+  claim every i in 1..result.size { result[i - 1].tally.total >= result[i].tally.total }
 
   // Entrants who tie are in the order that they were listed.
   claim every j in 0..result.size {
     every i in 0..j {
-      if result[i].card.total == result[j].card.total {
-        result[i].card.entrant < result[j].card.entrant
+      if result[i].tally.total == result[j].tally.total {
+        result[i].tally.entrant < result[j].tally.entrant
       }
     }
   }
 
-  var cards = List.filled_by(entrant_count, entrant => card_for(entrant, counted, judge_count))
-  cards.sort_with((a, b) => a.total > b.total)
-  cards.map(card => Row {
-    place: 1 + cards.partition_point(other => other.total > card.total),
-    card,
+  var tallies = List.filled_by(entrant_count, entrant => tally_for(entrant, counted, judge_count))
+  tallies.sort_with((a, b) => a.total > b.total)
+  tallies.map(tally => Row {
+    place: 1 + tallies.partition_point(other => other.total > tally.total),
+    tally,
   })
 }

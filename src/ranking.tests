@@ -9,7 +9,7 @@ fn entry(author: Size, seen: Vector, judge: Size, entrant: Size, points: Int) ->
 // Each row's place, entrant and total, in a contest with two judges.
 fn outline(counted: [Edit], entrant_count: Size) -> Text {
   rows = rank(counted, 2, entrant_count)
-  rows.map(row => "{row.place}:{row.card.entrant}={row.card.total}").join(" ")
+  rows.map(row => "{row.place}:{row.tally.entrant}={row.tally.total}").join(" ")
 }
 
 expect outline([], 0) == ""

@@ -51,8 +51,8 @@ pub fn ranking_lines(roster: Roster, ranking: Ranking) -> List<Text> {
   headings: List<Text> = ["place", "entrant", "total"]
   var rows: List<List<Text>> = [headings + roster.judges], conflicts = List<Text>()
   for row in ranking {
-    var cells: List<Text> = ["{row.place}", roster.entrants[row.card.entrant], "{row.card.total}"]
-    for entered in row.card.scores {
+    var cells: List<Text> = ["{row.place}", roster.entrants[row.tally.entrant], "{row.tally.total}"]
+    for entered in row.tally.scores {
       match entered {
         none => cells.push("-")
         some(score) if score.losers.is_empty() => cells.push("{score.winner.points}")

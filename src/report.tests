@@ -1,4 +1,4 @@
-import ./ranking { Card, Row }
+import ./ranking { Tally, Row }
 
 type Three = Size where it < 3
 
@@ -74,7 +74,7 @@ test "every winning and losing value of a ranking is printed" (made_up: List<Mad
       }
     }
 
-    rows.push(Row { place, card: Card { entrant, scores, total } })
+    rows.push(Row { place, tally: Tally { entrant, scores, total } })
     table_rows.push(printed)
   }
 
