@@ -112,8 +112,8 @@ pub proof fn edits_agree(
       a.logs[author][position] == b.logs[author][position]
     }
   } by {
-    maker_holds(earlier, later, one, a, :scored(a.logs[author][position]))
-    maker_holds(later, later, other, b, :scored(b.logs[author][position]))
+    maker_holds(earlier, later, one, a, :edited(a.logs[author][position]))
+    maker_holds(later, later, other, b, :edited(b.logs[author][position]))
   }
 }
 

@@ -1,14 +1,16 @@
+import ./edits { Entry }
+
 // A ledger in which the head judge has given these points in turn, and perhaps sealed some of them.
 fn ledger_of(points: [Int], cut: Size? = none, entrant_count: Size = 1) -> Ledger {
   var held = Ledger.new(1, entrant_count)
   for value in points {
-    expect held.add_edit(Edit {
+    expect held.add_edit(:entry(Entry {
       author: 0,
       seen: held.vector(),
       judge: 0,
       entrant: 0,
       points: value,
-    })
+    }))
   }
 
   if cut is some(count) {

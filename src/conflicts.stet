@@ -1,11 +1,11 @@
 // Decides which of the edits to one score counts.
-import ./edits { Edit, head }
+import ./edits { Entry, head }
 
 // `losers` conflict with `winner`: nobody who changed this score had seen them.
-pub data Score { winner: Edit, losers: List<Edit> }
+pub data Score { winner: Entry, losers: List<Entry> }
 
 // An edit stands until someone who has seen it edits the same score.
-pub spec fn stands(change: Edit, rivals: [Edit]) -> Bool {
+pub spec fn stands(change: Entry, rivals: [Entry]) -> Bool {
   every rival in rivals {
     not (change.author < rival.seen.size and rival.seen[change.author] > change.seen[change.author])
   }
@@ -13,13 +13,13 @@ pub spec fn stands(change: Edit, rivals: [Edit]) -> Bool {
 
 // The lowest wins: the head judge's tablet, then the tablet of the judge whose score it is, and
 // then the others in the order that they're listed.
-pub fn precedence(change: Edit) -> Int {
+pub fn precedence(change: Entry) -> Int {
   if change.author == head { -1 } else if change.author == change.judge { 0 } else { change.author }
 }
 
 // Among edits that stand, the head judge's never loses, and a judge's own entry loses only to the
 // head judge's. Among the rest, the first listed wins.
-pub proof fn authority_decides(a: Edit, b: Edit) {
+pub proof fn authority_decides(a: Entry, b: Entry) {
   require a.judge == b.judge, a.author != b.author
 
   claim precedence(a) != precedence(b)
@@ -28,7 +28,7 @@ pub proof fn authority_decides(a: Edit, b: Edit) {
   claim if a.author < b.author and b.author != b.judge { precedence(a) < precedence(b) }
 }
 
-fn standing(rivals: [Edit]) -> List<Edit> {
+fn standing(rivals: [Entry]) -> List<Entry> {
   claim every change in result { rivals.has(change) and stands(change, rivals) }
   claim every change in rivals {
     if stands(change, rivals) { result.has(change) }
@@ -39,7 +39,7 @@ fn standing(rivals: [Edit]) -> List<Edit> {
 }
 
 // `rivals` are all the edits to one score.
-pub fn resolve(rivals: [Edit]) -> Score? {
+pub fn resolve(rivals: [Entry]) -> Score? {
   // Every edit that stands is either the winner or shown as a loser.
   claim every change in rivals {
     if stands(change, rivals) {

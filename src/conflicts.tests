@@ -1,14 +1,14 @@
 import ./edits { Vector }
 
 // An edit to the score that judge 2 of four gives entrant 0.
-fn entry(author: Size, seen: Vector, points: Int) -> Edit {
+fn entry(author: Size, seen: Vector, points: Int) -> Entry {
   require author < seen.size, seen.size == 4
 
-  Edit { author, seen, judge: 2, entrant: 0, points }
+  Entry { author, seen, judge: 2, entrant: 0, points }
 }
 
 // The winning points, followed by the losing ones.
-fn outcome(rivals: [Edit]) -> List<Int> {
+fn outcome(rivals: [Entry]) -> List<Int> {
   score = resolve(rivals) else return []
   [score.winner.points] + score.losers.map(loser => loser.points)
 }

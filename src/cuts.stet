@@ -17,7 +17,7 @@ pub spec fn is_sealable(logs: [List<Edit>], cut: [Size]) -> Bool {
     }
 }
 
-pub spec fn count_seen(change: Edit, author: Int) -> Int { change.seen.get(author) else 0 }
+pub spec fn count_seen(change: Edit, author: Int) -> Int { change.seen().get(author) else 0 }
 
 // The held edits that are in the cut. Their order doesn't depend on when they arrived.
 pub spec fn included(logs: [List<Edit>], cut: [Size]) -> [Edit] {
@@ -92,9 +92,9 @@ pub fn gaps(logs: [List<Edit>], cut: [Size]) -> List<Gap> {
       found.push(:absent(Span { author, start: logs[author].size, end: count }))
     }
 
-    if within.max_by(change => change.seen[author]) is some(dependent)
-        and dependent.seen[author] > count {
-      found.push(:outside(dependent, Span { author, start: count, end: dependent.seen[author] }))
+    if within.max_by(change => change.seen()[author]) is some(dependent)
+        and dependent.seen()[author] > count {
+      found.push(:outside(dependent, Span { author, start: count, end: dependent.seen()[author] }))
     }
   }
 

@@ -1,9 +1,9 @@
-import ./edits { Vector }
+import ./edits { Entry, Vector }
 
 fn entry(author: Size, seen: Vector) -> Edit {
   require author < seen.size
 
-  Edit { author, seen, judge: author, entrant: 0, points: 1 }
+  :entry(Entry { author, seen, judge: author, entrant: 0, points: 1 })
 }
 
 // Tablet 0 made one edit alone, and another after it had seen two of tablet 1's.

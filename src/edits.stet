@@ -1,4 +1,4 @@
-// Score edits, and the version vectors that say which came after which.
+// Edits, and the version vectors that say which came after which.
 
 // A tablet's position in the list of judges. Each judge has one tablet, so it names the judge too.
 pub type TabletId = Size
@@ -12,12 +12,55 @@ pub type Vector = List<Size>
 pub const head: TabletId = 0
 
 // Sets `judge`'s score for `entrant`. `seen` is what its author held just before making it.
-pub data Edit { author: TabletId, seen: Vector, judge: TabletId, entrant: EntrantId, points: Int }
+pub data Entry { author: TabletId, seen: Vector, judge: TabletId, entrant: EntrantId, points: Int }
   where author < seen.size and judge < seen.size
 
+// Signs its author's own card, as it stood at `seen`.
+pub data Signature { author: TabletId, seen: Vector } where author < seen.size
+
+// Both kinds are numbered, saved and synced alike. Only entries reach a ranking.
+pub type Edit = entry(Entry) | signature(Signature)
+
+pub fn Edit.author(self) -> TabletId {
+  match self {
+    :entry(entry) => entry.author
+    :signature(signature) => signature.author
+  }
+}
+
+pub fn Edit.seen(self) -> [Size] {
+  match self {
+    :entry(entry) => entry.seen
+    :signature(signature) => signature.seen
+  }
+}
+
 // How many edits its author made before this one.
-pub fn Edit.position(self) -> Size { @seen[@author] }
+pub fn Edit.position(self) -> Size { @seen()[@author()] }
 
 pub fn Edit.is_within(self, vector: [Size]) -> Bool {
-  @author < vector.size and @position() < vector[@author]
+  @author() < vector.size and @position() < vector[@author()]
+}
+
+pub fn Entry.is_within(self, vector: [Size]) -> Bool {
+  @author < vector.size and @seen[@author] < vector[@author]
+}
+
+pub spec fn entries_in(changes: [Edit]) -> [Entry] {
+  claim every entry: Entry { result.has(entry) == changes.has(:entry(entry)) }
+
+  last = changes.last() else return []
+  earlier = entries_in(changes[..changes.size - 1])
+  if last is :entry(entry) { earlier + [entry] } else { earlier }
+}
+
+pub fn without_signatures(take changes: List<Edit>) -> List<Entry> {
+  claim result == entries_in(changes)
+
+  var entries = List<Entry>()
+  for change in take changes {
+    if take change is :entry(entry) { entries.push(entry) }
+  }
+
+  entries
 }

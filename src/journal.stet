@@ -4,11 +4,11 @@ import ./edits { Edit, head }
 import ./ledger { Seal }
 
 // Records are also what tablets swap.
-pub type Record = scored(Edit) | sealed(Seal)
+pub type Record = edited(Edit) | sealed(Seal)
 
 pub spec fn maker(record: Record) -> Int {
   match record {
-    :scored(change) => change.author
+    :edited(change) => change.author()
     :sealed(_) => head
   }
 }
@@ -16,8 +16,8 @@ pub spec fn maker(record: Record) -> Int {
 // The record is there, at its own position.
 pub spec fn is_held(record: Record, logs: [List<Edit>], seals: [Seal]) -> Bool {
   match record {
-    :scored(change) =>
-      change.author < logs.size and logs[change.author].get(change.position()) == change
+    :edited(change) =>
+      change.author() < logs.size and logs[change.author()].get(change.position()) == change
     :sealed(seal) => seals.get(seal.position) == seal
   }
 }
@@ -28,8 +28,8 @@ pub spec fn logs_in(saved: [Record], tablet_count: Size) -> [List<Edit>] {
 
   last = saved.last() else return range_list(0, tablet_count).map(_ => List<Edit>())
   logs = logs_in(saved[..saved.size - 1], tablet_count)
-  if last is :scored(change) and change.author < tablet_count {
-    logs.with_item_at(change.author, logs[change.author] + [change])
+  if last is :edited(change) and change.author() < tablet_count {
+    logs.with_item_at(change.author(), logs[change.author()] + [change])
   } else {
     logs
   }
@@ -49,10 +49,10 @@ pub spec fn can_follow(
   entrant_count: Int,
 ) -> Bool {
   match record {
-    :scored(change) => change.seen.size == logs.size
-      and (every author, count in change.seen { count <= logs[author].size })
-      and change.position() == logs[change.author].size
-      and change.entrant < entrant_count
+    :edited(change) => change.seen().size == logs.size
+      and (every author, count in change.seen() { count <= logs[author].size })
+      and change.position() == logs[change.author()].size
+      and not (change is :entry(entry) and entry.entrant >= entrant_count)
     :sealed(seal) => seal.position == seals.size
       and is_sealable(logs, seal.cut)
       and every held in seals { held.name != seal.name }

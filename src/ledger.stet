@@ -3,7 +3,7 @@ part proofs/ledger
 
 import ./conflicts { stands }
 import ./cuts { included, is_sealable }
-import ./edits { Edit, Vector }
+import ./edits { Edit, Entry, Vector, entries_in }
 import ./journal { Record, can_follow, can_replay, is_held, logs_in, seals_in }
 import ./ranking { Ranking }
 
@@ -28,7 +28,9 @@ pub type Ledger {
   // No edit is held twice, or without the ones that its author made before it.
   claim every author, log in @logs {
     every position, change in log {
-      change.author == author and change.seen.size == @logs.size and change.position() == position
+      change.author() == author
+        and change.seen().size == @logs.size
+        and change.position() == position
     }
   }
   // No seal is held with anything missing from its cut.
@@ -74,21 +76,22 @@ pub fn Ledger.vector(self) -> Vector {
 // Returns false for a repeat, and for an edit that has come before one that its author had seen.
 pub fn Ledger.add_edit(edit self, change: Edit) -> Bool {
   claim result
-    == (holds(old @logs, change.seen)
-      and change.position() == (old @logs)[change.author].size
-      and change.entrant < @entrant_count)
+    == (holds(old @logs, change.seen())
+      and change.position() == (old @logs)[change.author()].size
+      and not (change is :entry(entry) and entry.entrant >= @entrant_count))
   claim if result {
-    @logs == (old @logs).with_item_at(change.author, (old @logs)[change.author] + [change])
+    @logs == (old @logs).with_item_at(change.author(), (old @logs)[change.author()] + [change])
   } else {
     self == old self
   }
 
-  claim @added == if result { old @added + [:scored(change)] } else { old @added }
+  claim @added == if result { old @added + [:edited(change)] } else { old @added }
 
-  if not holds(@logs, change.seen) or change.entrant >= @entrant_count { return false }
-  if change.position() != @logs[change.author].size { return false }
-  @logs[change.author].push(change)
-  @added = proof_only(@added + [:scored(change)])
+  if not holds(@logs, change.seen()) { return false }
+  if change is :entry(entry) and entry.entrant >= @entrant_count { return false }
+  if change.position() != @logs[change.author()].size { return false }
+  @logs[change.author()].push(change)
+  @added = proof_only(@added + [:edited(change)])
   true
 }
 
@@ -115,24 +118,25 @@ pub fn Ledger.seal_named(self, name: Str) -> read Seal? {
 
 pub fn Ledger.ranking_at(self, cut: [Size]) -> Ranking {
   require cut.size == @logs.size
-  claim result == ranking.rank(included(@logs, cut), @logs.size, @entrant_count)
+  claim result == ranking.rank(entries_in(included(@logs, cut)), @logs.size, @entrant_count)
 
   // A score has a winner exactly when the cut has an edit to it.
   claim every row in result {
     every judge, score in row.tally.scores {
-      (score is none) == ranking.edits_to(included(@logs, cut), row.tally.entrant, judge).is_empty()
+      (score is none)
+        == ranking.edits_to(entries_in(included(@logs, cut)), row.tally.entrant, judge).is_empty()
     }
   }
 
   proof each_score_has_an_edit_that_stands(self, cut)
-  ranking.rank(cuts.edits_within(@logs, cut), @logs.size, @entrant_count)
+  ranking.rank(edits.without_signatures(cuts.edits_within(@logs, cut)), @logs.size, @entrant_count)
 }
 
 pub fn Ledger.sealed_ranking(self, name: Str) -> Ranking? {
   claim (result is none) == every seal in @seals { seal.name != name }
   claim every seal in @seals {
     if seal.name == name {
-      result == ranking.rank(cuts.edits_within(@logs, seal.cut), @logs.size, @entrant_count)
+      result == ranking.rank(entries_in(included(@logs, seal.cut)), @logs.size, @entrant_count)
     }
   }
 
@@ -144,7 +148,7 @@ pub fn Ledger.sealed_ranking(self, name: Str) -> Ranking? {
 pub proof fn cut_fixes_what_counts(held: Ledger, cut: [Size], change: Edit) {
   require cut.size == held.logs.size
   claim included(held.logs, cut).has(change)
-    == (change.is_within(cut) and held.logs[change.author].has(change))
+    == (change.is_within(cut) and held.logs[change.author()].has(change))
 }
 
 // With the claims on a Tablet, this says that a restart gives the same ledger back.
@@ -178,7 +182,7 @@ pub proof fn same_seal_same_ranking(a: Ledger, b: Ledger, seal: Seal) {
 pub fn Ledger.edits_beyond(self, vector: [Size]) -> List<Edit> {
   require vector.size == @logs.size
   claim every change: Edit {
-    result.has(change) == (is_held(:scored(change), @logs, @seals) and not change.is_within(vector))
+    result.has(change) == (is_held(:edited(change), @logs, @seals) and not change.is_within(vector))
   }
 
   var lacked = List<Edit>()
@@ -187,6 +191,6 @@ pub fn Ledger.edits_beyond(self, vector: [Size]) -> List<Edit> {
   }
 
   // Whoever has seen an edit has also seen all that its author had, and so has a larger sum.
-  lacked.sort_by_int(change => change.seen.sum())
+  lacked.sort_by_int(change => change.seen().sum())
   lacked
 }

@@ -1,7 +1,9 @@
+import ./edits { Signature }
+
 fn entry(author: Size, seen: Vector, points: Int) -> Edit {
   require author < seen.size
 
-  Edit { author, seen, judge: author, entrant: 0, points }
+  :entry(Entry { author, seen, judge: author, entrant: 0, points })
 }
 
 test "an edit is added once, and only after all that its author had seen" {
@@ -19,7 +21,13 @@ test "an edit is added once, and only after all that its author had seen" {
 test "an edit from a different contest isn't added" {
   var ledger = Ledger.new(2, 1)
   expect not ledger.add_edit(entry(2, [0, 0, 0], 5))
-  expect not ledger.add_edit(Edit { ..entry(0, [0, 0], 5), entrant: 1 })
+  expect not ledger.add_edit(:entry(Entry {
+    author: 0,
+    seen: [0, 0],
+    judge: 0,
+    entrant: 1,
+    points: 5,
+  }))
 }
 
 type Three = Size where it < 3
@@ -62,4 +70,15 @@ test "a later correction changes the standings, and not the sealed ranking" {
   expect ledger.add_edit(entry(1, [0, 1], 9))
   expect ledger.ranking_at(ledger.vector())[0].tally.total == 9
   expect ledger.sealed_ranking("final") is some(rows) and rows[0].tally.total == 5
+}
+
+test "a signature is added like any edit, and replaces nothing that it has seen" {
+  signature = Edit.signature(Signature { author: 1, seen: [0, 1] })
+  var ledger = Ledger.new(2, 1)
+  expect not ledger.add_edit(signature)
+  expect ledger.add_edit(entry(1, [0, 0], 5))
+  expect ledger.add_edit(signature)
+  expect not ledger.add_edit(signature)
+  expect ledger.vector() == [0, 2]
+  expect ledger.ranking_at([0, 2]) == ledger.ranking_at([0, 1])
 }

@@ -21,8 +21,8 @@ type Model { entries: List<Entry> = [], sealed: Map<Text, List<Line>> = Map() }
 fn saved_ids(venue: Venue, on: Size) -> List<Id> {
   var ids = List<Id>()
   for record in venue.devices[on].journal {
-    if record is :scored(change) {
-      author = Int(change.author)
+    if record is :edited(change) {
+      author = Int(change.author())
       ids.push((author, 1 + ids.count(id => id.0 == author)))
     }
   }

@@ -91,7 +91,7 @@ fn Contest.down_text(self, on: TabletId) -> Text { "{@roster.judges[on]} is down
 fn Contest.outcome_text(self, on: TabletId, subject: Str, outcome: Outcome) -> Text {
   tablet = @roster.judges[on]
   match outcome {
-    :confirmed(:scored(change)) => report.edit_text(@roster, change)
+    :confirmed(:edited(change)) => report.edit_text(@roster, change)
     :confirmed(:sealed(seal)) =>
       "{tablet} seals {seal.name} at {report.vector_text(@roster, seal.cut)}"
     :refused(why) => "{tablet} refuses to seal {subject}: {report.refusal_text(@roster, why)}"

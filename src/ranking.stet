@@ -1,6 +1,6 @@
 // Ranks entrants by their total scores in a given set of edits.
 import ./conflicts { Score }
-import ./edits { Edit, EntrantId }
+import ./edits { Entry, EntrantId }
 
 // `scores` has an item for each judge, which is none if that score hasn't been entered.
 pub data Tally { entrant: EntrantId, scores: List<Score?>, total: i128 }
@@ -9,7 +9,7 @@ pub data Row { place: Int, tally: Tally }
 
 pub type Ranking = List<Row>
 
-pub spec fn edits_to(counted: [Edit], entrant: Int, judge: Int) -> [Edit] {
+pub spec fn edits_to(counted: [Entry], entrant: Int, judge: Int) -> [Entry] {
   counted.filter(change => change.entrant == entrant).filter(change => change.judge == judge)
 }
 
@@ -17,7 +17,7 @@ fn points_of(score: Score?) -> i128 {
   if score is some(entered) { entered.winner.points } else { 0 }
 }
 
-fn tally_for(entrant: EntrantId, counted: [Edit], judge_count: Size) -> Tally {
+fn tally_for(entrant: EntrantId, counted: [Entry], judge_count: Size) -> Tally {
   claim result.entrant == entrant and result.scores.size == judge_count
   claim every judge, score in result.scores {
     score == conflicts.resolve(edits_to(counted, entrant, judge))
@@ -35,7 +35,7 @@ fn tally_for(entrant: EntrantId, counted: [Edit], judge_count: Size) -> Tally {
 }
 
 // Entrants who tie share a place, as in 1, 1, 3, and stay in the order that they were listed.
-pub fn rank(counted: [Edit], judge_count: Size, entrant_count: Size) -> Ranking {
+pub fn rank(counted: [Entry], judge_count: Size, entrant_count: Size) -> Ranking {
   // Nobody is left out, or listed twice.
   claim result.size == entrant_count
   claim every entrant in 0..entrant_count { result.any(row => row.tally.entrant == entrant) }

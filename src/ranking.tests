@@ -1,13 +1,13 @@
 import ./edits { Vector }
 
-fn entry(author: Size, seen: Vector, judge: Size, entrant: Size, points: Int) -> Edit {
+fn entry(author: Size, seen: Vector, judge: Size, entrant: Size, points: Int) -> Entry {
   require author < seen.size, judge < seen.size
 
-  Edit { author, seen, judge, entrant, points }
+  Entry { author, seen, judge, entrant, points }
 }
 
 // Each row's place, entrant and total, in a contest with two judges.
-fn outline(counted: [Edit], entrant_count: Size) -> Text {
+fn outline(counted: [Entry], entrant_count: Size) -> Text {
   rows = rank(counted, 2, entrant_count)
   rows.map(row => "{row.place}:{row.tally.entrant}={row.tally.total}").join(" ")
 }

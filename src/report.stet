@@ -2,7 +2,7 @@
 import unicode
 import ./conflicts { Score }
 import ./cuts { Gap, Span }
-import ./edits { Edit, head }
+import ./edits { Edit, Entry, head }
 import ./ranking { Ranking }
 import ./script { Roster }
 import ./tablet { Refusal }
@@ -12,16 +12,20 @@ pub fn vector_text(roster: Roster, vector: [Size]) -> Text {
 }
 
 fn edit_name(roster: Roster, change: Edit) -> Text {
-  "{roster.judges[change.author]}#{change.position() + 1}"
+  "{roster.judges[change.author()]}#{change.position() + 1}"
 }
 
-fn score_name(roster: Roster, change: Edit) -> Text {
+fn score_name(roster: Roster, change: Entry) -> Text {
   "{roster.judges[change.judge]}'s score for {roster.entrants[change.entrant]}"
 }
 
 pub fn edit_text(roster: Roster, change: Edit) -> Text {
-  "{edit_name(roster, change)} sets {score_name(roster, change)} to {change.points}, "
-    + "having seen {vector_text(roster, change.seen)}"
+  action = match change {
+    :entry(entry) => "sets {score_name(roster, entry)} to {entry.points}"
+    :signature(signature) => "signs {roster.judges[signature.author]}'s card"
+  }
+
+  "{edit_name(roster, change)} {action}, having seen {vector_text(roster, change.seen())}"
 }
 
 fn span_text(roster: Roster, span: Span) -> Text {
@@ -72,7 +76,8 @@ pub fn ranking_lines(roster: Roster, ranking: Ranking) -> List<Text> {
 }
 
 fn conflict_text(roster: Roster, score: Score) -> Text {
-  losers = score.losers.map(loser => "{loser.points} ({edit_name(roster, loser)})").join(" and ")
+  losers =
+    score.losers.map(loser => "{loser.points} ({edit_name(roster, :entry(loser))})").join(" and ")
   "* {score_name(roster, score.winner)}: "
-    + "{score.winner.points} ({edit_name(roster, score.winner)}) wins over {losers}"
+    + "{score.winner.points} ({edit_name(roster, :entry(score.winner))}) wins over {losers}"
 }

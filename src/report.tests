@@ -1,3 +1,4 @@
+import ./edits { Signature }
 import ./ranking { Tally, Row }
 
 type Three = Size where it < 3
@@ -5,9 +6,12 @@ type Three = Size where it < 3
 const roster = Roster { judges: ["hana", "bo", "cy"], entrants: ["Ada", "Ben", "Cleo"] }
 
 // The first edit that `author` makes, before it has seen any other.
-fn entry(author: Three, judge: Three, entrant: Three, points: Int) -> Edit {
-  Edit { author, seen: [0, 0, 0], judge, entrant, points }
+fn entry(author: Three, judge: Three, entrant: Three, points: Int) -> Entry {
+  Entry { author, seen: [0, 0, 0], judge, entrant, points }
 }
+
+expect edit_text(roster, :signature(Signature { author: 1, seen: [2, 2, 0] }))
+  == "bo#3 signs bo's card, having seen hana=2 bo=2 cy=0"
 
 test "a refusal words each of its gaps, however many" (picks: List<(Three, u8, Three?)>) {
   var gaps = List<Gap>(), phrases = List<Text>()
@@ -16,7 +20,7 @@ test "a refusal words each of its gaps, however many" (picks: List<(Three, u8, T
     span = Span { author, start, end: Int(start) + 2 }
     named = "{name}#{Int(start) + 1} to {name}#{Int(start) + 2}"
     if dependent is some(other) {
-      gaps.push(:outside(entry(other, 0, 0, 1), span))
+      gaps.push(:outside(:entry(entry(other, 0, 0, 1)), span))
       phrases.push("{roster.judges[other]}#1 depends on {named}, outside the cut")
     } else {
       gaps.push(:absent(span))

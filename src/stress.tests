@@ -1,4 +1,4 @@
-import ./edits { Edit }
+import ./edits { Entry }
 import ./ledger { Ledger }
 
 type Few = Count where it <= 5
@@ -32,7 +32,7 @@ test "a run's script repeats it, and meets each kind of trouble" {
 // An onlooker who has seen tablet `on` of three hold a first edit by `author` that no run makes.
 fn misled_onlooker(on: TabletId, author: TabletId) -> Audit {
   var held = Ledger.new(3, 1), onlooker = Audit.new()
-  expect held.add_edit(Edit { author, seen: [0, 0, 0], judge: 0, entrant: 0, points: -1 })
+  expect held.add_edit(:entry(Entry { author, seen: [0, 0, 0], judge: 0, entrant: 0, points: -1 }))
   onlooker.observe(on, held) catch _ { panic("there's nothing to contradict yet") }
   onlooker
 }

@@ -1,7 +1,7 @@
 // The rules that each tablet follows. A tablet reaches no disk, network or clock itself: each call
 // returns what to save and what to send.
 import ./cuts { Gap, is_sealable }
-import ./edits { Edit, EntrantId, TabletId, Vector, head }
+import ./edits { EntrantId, Entry, TabletId, Vector, head }
 import ./journal { Record, can_follow, can_replay }
 import ./ledger { Ledger, Seal }
 
@@ -22,7 +22,7 @@ pub spec fn records_in(message: Message) -> [Record] {
 // A tablet that holds this many edits and seals lacks the record.
 pub spec fn is_beyond(record: Record, vector: [Size], seal_count: Int) -> Bool {
   match record {
-    :scored(change) => change.position() >= (vector.get(change.author) else 0)
+    :edited(change) => change.position() >= (vector.get(change.author()) else 0)
     :sealed(seal) => seal.position >= seal_count
   }
 }
@@ -76,13 +76,14 @@ pub fn Tablet.start(
 
 pub fn Tablet.enter_score(edit self, judge: TabletId, entrant: EntrantId, points: Int) -> Effects {
   require judge < @ledger.logs.size, entrant < @ledger.entrant_count
-  claim result.save is [:scored(change)]
-    and change == Edit { author: @id, seen: (old @ledger).vector(), judge, entrant, points }
+  claim result.save is [:edited(change)]
+    and change
+      == :entry(Entry { author: @id, seen: (old @ledger).vector(), judge, entrant, points })
     and @ledger.logs[@id] == (old @ledger.logs)[@id] + [change]
   claim @ledger.added == old @ledger.added + result.save and sends_only(result, result.save)
   claim @last_asked == old @last_asked
 
-  @publish(:scored(Edit { author: @id, seen: @ledger.vector(), judge, entrant, points }))
+  @publish(:edited(:entry(Entry { author: @id, seen: @ledger.vector(), judge, entrant, points })))
 }
 
 pub fn Tablet.seal(edit self, name: Str, cut: [Size]) -> Effects {
@@ -187,7 +188,7 @@ fn Tablet.add(edit self, record: Record) -> Bool {
   claim @ledger.added == if result { old @ledger.added + [record] } else { old @ledger.added }
 
   match record {
-    :scored(change) => @ledger.add_edit(change)
+    :edited(change) => @ledger.add_edit(change)
     :sealed(seal) => @ledger.add_seal(seal)
   }
 }
@@ -211,6 +212,6 @@ fn Tablet.records_beyond(self, vector: [Size], seal_count: Size) -> List<Record>
     result.has(record) == (@ledger.added.has(record) and is_beyond(record, vector, seal_count))
   }
 
-  @ledger.edits_beyond(vector).map(change => Record.scored(change))
+  @ledger.edits_beyond(vector).map(change => Record.edited(change))
     + @ledger.seals.filter(seal => seal.position >= seal_count).map(seal => Record.sealed(seal))
 }

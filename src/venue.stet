@@ -93,7 +93,7 @@ pub fn Venue.enter_score(
   // A score is confirmed only once it's saved, and it's saved once.
   claim if result is :confirmed(record) {
     @devices[id].journal == (old @devices)[id].journal + [record]
-      and record is :scored(change)
+      and record is :edited(:entry(change))
       and (change.author, change.judge, change.entrant, change.points)
         == (id, judge, entrant, points)
   }

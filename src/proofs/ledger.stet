@@ -16,13 +16,13 @@ proof fn each_score_has_an_edit_that_stands(held: Ledger, cut: [Size]) {
   require cut.size == held.logs.size
   claim every entrant in 0..held.entrant_count {
     every judge in 0..held.logs.size {
-      rivals = ranking.edits_to(included(held.logs, cut), entrant, judge)
+      rivals = ranking.edits_to(entries_in(included(held.logs, cut)), entrant, judge)
       rivals.is_empty() or any change in rivals { stands(change, rivals) }
     }
   } by {
-    rivals = ranking.edits_to(included(held.logs, cut), entrant, judge)
-    prove every change in rivals { held.added.has(:scored(change)) } by {
-      cut_fixes_what_counts(held, cut, change)
+    rivals = ranking.edits_to(entries_in(included(held.logs, cut)), entrant, judge)
+    prove every change in rivals { held.added.has(:edited(:entry(change))) } by {
+      cut_fixes_what_counts(held, cut, :entry(change))
     }
 
     latest_rival_stands(held.added, rivals, held.logs.size, held.entrant_count)
@@ -32,23 +32,23 @@ proof fn each_score_has_an_edit_that_stands(held: Ledger, cut: [Size]) {
 // Edits can't replace each other in a circle, since none has seen one that was added after it.
 proof fn latest_rival_stands(
   saved: [Record],
-  rivals: [Edit],
+  rivals: [Entry],
   tablet_count: Size,
   entrant_count: Int,
 ) {
   require can_replay(saved, tablet_count, entrant_count)
-  require every change in rivals { saved.has(:scored(change)) }
+  require every change in rivals { saved.has(:edited(:entry(change))) }
   decreases saved.size
   claim rivals.is_empty() or any change in rivals { stands(change, rivals) }
 
   if saved.last() is some(last) {
     earlier = saved[..saved.size - 1]
-    if last is :scored(change) and rivals.has(change) {
+    if last is :edited(:entry(change)) and rivals.has(change) {
       prove every rival in rivals {
-        rival.seen.size == tablet_count and rival.seen[change.author] <= change.position()
+        rival.seen.size == tablet_count and rival.seen[change.author] <= change.seen[change.author]
       } by {
         if rival != change {
-          has_seen_only_what_is_saved(earlier, rival, tablet_count, entrant_count)
+          has_seen_only_what_is_saved(earlier, :entry(rival), tablet_count, entrant_count)
         }
       }
     } else {
@@ -63,13 +63,13 @@ proof fn has_seen_only_what_is_saved(
   tablet_count: Size,
   entrant_count: Int,
 ) {
-  require can_replay(saved, tablet_count, entrant_count), saved.has(:scored(change))
+  require can_replay(saved, tablet_count, entrant_count), saved.has(:edited(change))
   decreases saved.size
-  claim change.seen.size == tablet_count
-    and every author, count in change.seen { count <= logs_in(saved, tablet_count)[author].size }
+  claim change.seen().size == tablet_count
+    and every author, count in change.seen() { count <= logs_in(saved, tablet_count)[author].size }
 
   earlier = saved[..saved.size - 1]
-  if earlier.has(:scored(change)) {
+  if earlier.has(:edited(change)) {
     has_seen_only_what_is_saved(earlier, change, tablet_count, entrant_count)
   }
 }
