@@ -116,6 +116,13 @@ pub fn Ledger.seal_named(self, name: Str) -> read Seal? {
   @seals.first_where(seal => seal.name == name)
 }
 
+pub fn Ledger.entries_at(self, cut: [Size]) -> List<Entry> {
+  require cut.size == @logs.size
+  claim result == entries_in(included(@logs, cut))
+
+  edits.without_signatures(cuts.edits_within(@logs, cut))
+}
+
 pub fn Ledger.ranking_at(self, cut: [Size]) -> Ranking {
   require cut.size == @logs.size
   claim result == ranking.rank(entries_in(included(@logs, cut)), @logs.size, @entrant_count)
@@ -129,7 +136,7 @@ pub fn Ledger.ranking_at(self, cut: [Size]) -> Ranking {
   }
 
   proof each_score_has_an_edit_that_stands(self, cut)
-  ranking.rank(edits.without_signatures(cuts.edits_within(@logs, cut)), @logs.size, @entrant_count)
+  ranking.rank(@entries_at(cut), @logs.size, @entrant_count)
 }
 
 pub fn Ledger.sealed_ranking(self, name: Str) -> Ranking? {

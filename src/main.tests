@@ -7,12 +7,16 @@ const example_output: [u8] = embed "../examples/final.out"
 
 fn with_tool(scene: fn()) { scenarios.run(main, autostart: false, files: [], scene) }
 
-// Plays these steps with three judges and one entrant, and expects this output.
-fn expect_play(steps: [Str], output: [Str]) {
-  input = "judges hana bo cy\nentrants Ada\n{steps.join("\n")}"
+fn expect_script(lines: [Str], output: [Str]) {
+  input = lines.join("\n")
   with_tool(() => {
     expect run_command("play -", input: input) == CommandResult { stdout: output.join("\n") + "\n" }
   })
+}
+
+// Plays these steps with three judges and one entrant, and expects this output.
+fn expect_play(steps: [Str], output: [Str]) {
+  expect_script(["judges hana bo cy", "entrants Ada"] + steps, output)
 }
 
 test "the example" with scenarios {
@@ -373,4 +377,42 @@ test "random --script exits with 1 only if its run breaks a rule" {
   (seed, exit_code) = each((7, 0), (8, 1))
   options = RandomOptions { seed, steps: 5, script: true, quick: false }
   expect play_random(options, broken_at_seed_8) == exit_code
+}
+
+test "a judge can sign only a card with no blank and no conflict" with scenarios {
+  expect_script(
+    [
+      "judges hana bo",
+      "entrants Cleo Ben Ada",
+      "score bo Ben 9",
+      "score hana Ben 9 for bo",
+      "wait 20",
+      "sign bo",
+      "score bo Ada 0",
+      "score bo Ben 9",
+      "sign bo",
+      "score bo Cleo 5",
+      "sign bo",
+      "sign bo",
+    ],
+    [
+      "bo#1 sets bo's score for Ben to 9, having seen hana=0 bo=0",
+      "hana#1 sets bo's score for Ben to 9, having seen hana=0 bo=0",
+      "bo refuses to sign: no score for Cleo, Ada; conflict over Ben",
+      "bo#2 sets bo's score for Ada to 0, having seen hana=1 bo=1",
+      "bo#3 sets bo's score for Ben to 9, having seen hana=1 bo=2",
+      "bo refuses to sign: no score for Cleo",
+      "bo#4 sets bo's score for Cleo to 5, having seen hana=1 bo=3",
+      "bo#5 signs bo's card, having seen hana=1 bo=4",
+      "bo#6 signs bo's card, having seen hana=1 bo=5",
+    ],
+  )
+}
+
+test "nobody can sign for another judge" with scenarios {
+  input = "judges hana bo\nentrants Ada\nscore hana Ada 5 for bo\nsign hana for bo\n"
+  with_tool(() => {
+    expect run_command("play -", input: input)
+      == CommandResult { exit_code: 2, stderr: "tablets: line 4: expected sign TABLET\n" }
+  })
 }

@@ -108,6 +108,7 @@ fn Model.seal(edit self, edit venue: Venue, name: Str, edit rng: random.Rng) {
     :confirmed(_) => expect is_allowed and venue.devices[0].journal.size > saved_before
     :crashed => expect is_allowed
     :down => {}
+    :flawed(_) => panic("only a signature is refused for its flaws")
     :refused(:incomplete(gaps)) => {
       var named_absent = Set<Id>(), named_outside = Set<Id>()
       for gap in gaps {

@@ -25,6 +25,10 @@ pub fn Contest.perform(edit self, step: Step) -> List<Text> {
       outcome = @venue.enter_score(on, judge, entrant, points)
       return [@outcome_text(on, "the score", outcome)]
     }
+    :sign(on) => {
+      outcome = @venue.sign(on)
+      return [@outcome_text(on, "the signature", outcome)]
+    }
     :seal(on, name, cut) => {
       running = @venue.devices[on].tablet else return [@down_text(on)]
       outcome = @venue.seal(on, name, cut else running.ledger.vector())
@@ -95,6 +99,7 @@ fn Contest.outcome_text(self, on: TabletId, subject: Str, outcome: Outcome) -> T
     :confirmed(:sealed(seal)) =>
       "{tablet} seals {seal.name} at {report.vector_text(@roster, seal.cut)}"
     :refused(why) => "{tablet} refuses to seal {subject}: {report.refusal_text(@roster, why)}"
+    :flawed(flaws) => "{tablet} refuses to sign: {report.flaws_text(@roster, flaws)}"
     :down => @down_text(on)
     :crashed => "{tablet} crashes before confirming {subject}"
   }

@@ -1,8 +1,9 @@
 // Puts edits, refusals and rankings into words. Edits are numbered from 1, so bo#2 is bo's second.
 import unicode
+import ./cards { Flaws }
 import ./conflicts { Score }
 import ./cuts { Gap, Span }
-import ./edits { Edit, Entry, head }
+import ./edits { Edit, EntrantId, Entry, head }
 import ./ranking { Ranking }
 import ./script { Roster }
 import ./tablet { Refusal }
@@ -48,6 +49,23 @@ pub fn refusal_text(roster: Roster, refusal: Refusal) -> Text {
     :name_taken(cut) => "it's already sealed at {vector_text(roster, cut)}"
     :incomplete(gaps) => gaps.map(gap => gap_text(roster, gap)).join("; ")
   }
+}
+
+fn entrants_text(roster: Roster, entrants: [EntrantId]) -> Text {
+  entrants.map(entrant => roster.entrants[entrant]).join(", ")
+}
+
+pub fn flaws_text(roster: Roster, flaws: Flaws) -> Text {
+  var parts = List<Text>()
+  if not flaws.blanks.is_empty() {
+    parts.push("no score for {entrants_text(roster, flaws.blanks)}")
+  }
+
+  if not flaws.conflicts.is_empty() {
+    parts.push("conflict over {entrants_text(roster, flaws.conflicts)}")
+  }
+
+  parts.join("; ")
 }
 
 // A table with a column for each judge, and then a line for each conflict.

@@ -8,6 +8,7 @@ pub data Roster { judges: List<Text>, entrants: List<Text> }
 
 pub type Step =
   | score(on: TabletId, judge: TabletId, entrant: EntrantId, points: Int)
+  | sign(TabletId)
   | seal(on: TabletId, name: Text, cut: Vector?)  // With no cut, it's all that the tablet holds.
   | show(on: TabletId, seal: Text?)
   | log(TabletId)
@@ -29,6 +30,7 @@ const default_sync_ticks = 10_000
 
 table Keyword | usage: Str {
   score       | "score TABLET ENTRANT POINTS [for JUDGE]"
+  sign        | "sign TABLET"
   seal        | "seal TABLET NAME [TABLET=COUNT...]"
   show        | "show TABLET [SEAL]"
   log         | "log TABLET"
@@ -147,6 +149,7 @@ pub fn Roster.parse_step(self, words: [Str]) -> Step {
       :score(@judge(on), @judge(on), @entrant(entrant), parse_number(points))
     (:score, [on, entrant, points, "for", judge]) =>
       :score(@judge(on), @judge(judge), @entrant(entrant), parse_number(points))
+    (:sign, [on]) => :sign(@judge(on))
     (:seal, [on, name]) => :seal(@judge(on), parse_seal_name(name), none)
     (:seal, [on, name, ..]) => :seal(@judge(on), parse_seal_name(name), @parse_cut(words[3..]))
     (:show, [on]) => :show(@judge(on), none)

@@ -20,6 +20,7 @@ test "a name keeps the invisible characters that shape it" {
 test step_of {
   "score bo Ben -3"         => :score(1, 1, 1, -3)
   "score bo Ada 8 for cy"   => :score(1, 2, 0, 8)
+  "sign cy"                 => :sign(2)
   "seal hana final"         => :seal(0, "final", none)
   "seal hana a cy=2 hana=1" => :seal(0, "a", [1, 0, 2])
   "seal hana a#2 bo=1 # b"  => :seal(0, "a#2", [0, 1, 0])
@@ -140,6 +141,7 @@ const every_form: List<Text> = [
   "entrants Ada Ben",
   "score bo Ada 1",
   "score bo Ada 1 for cy",
+  "sign bo",
   "seal hana final",
   "seal hana final hana=1 bo=2",
   "show bo",

@@ -1,7 +1,8 @@
 // The rules that each tablet follows. A tablet reaches no disk, network or clock itself: each call
 // returns what to save and what to send.
+import ./cards
 import ./cuts { Gap, is_sealable }
-import ./edits { EntrantId, Entry, TabletId, Vector, head }
+import ./edits { EntrantId, Entry, Signature, TabletId, Vector, head }
 import ./journal { Record, can_follow, can_replay }
 import ./ledger { Ledger, Seal }
 
@@ -84,6 +85,24 @@ pub fn Tablet.enter_score(edit self, judge: TabletId, entrant: EntrantId, points
   claim @last_asked == old @last_asked
 
   @publish(:edited(:entry(Entry { author: @id, seen: @ledger.vector(), judge, entrant, points })))
+}
+
+// Signs its own judge's card, or fails with that card's flaws.
+pub fn Tablet.sign(edit self) -> Effects {
+  claim if fails { self == old self }
+  claim @last_asked == old @last_asked
+  claim if succeeds {
+    result.save is [:edited(change)]
+      and change == :signature(Signature { author: @id, seen: (old @ledger).vector() })
+      and @ledger.logs == (old @ledger.logs).with_item_at(@id, (old @ledger.logs)[@id] + [change])
+      and @ledger.added == old @ledger.added + result.save
+      and sends_only(result, result.save)
+  }
+
+  seen = @ledger.vector()
+  flaws = cards.flaws_of(@id, @ledger.entries_at(seen), @ledger.entrant_count)
+  if not flaws.is_empty() { fail flaws }
+  @publish(:edited(:signature(Signature { author: @id, seen })))
 }
 
 pub fn Tablet.seal(edit self, name: Str, cut: [Size]) -> Effects {

@@ -1,4 +1,5 @@
 // Runs the tablets over the simulated network, and crashes and restarts them.
+import ./cards { Flaws }
 import ./edits { EntrantId, TabletId, head }
 import ./journal { Record, can_replay, maker }
 import ./network { Conditions, Network }
@@ -13,7 +14,7 @@ pub data Device {
 }
 
 // What the judge at a tablet sees. After `crashed`, the record may or may not have been saved.
-pub type Outcome = confirmed(Record) | refused(Refusal) | down | crashed
+pub type Outcome = confirmed(Record) | refused(Refusal) | flawed(Flaws) | down | crashed
 
 pub type Venue {
   pub readonly network: Network,
@@ -107,6 +108,30 @@ pub fn Venue.enter_score(
   @confirm(running, effects)
 }
 
+pub fn Venue.sign(edit self, id: TabletId) -> Outcome {
+  // A signature is confirmed only once it's saved, and it's saved once.
+  claim if result is :confirmed(record) {
+    @devices[id].journal == (old @devices)[id].journal + [record]
+      and record is :edited(:signature(made))
+      and made.author == id
+  }
+
+  // A running tablet's refusal is passed on as it is, and changes nothing.
+  claim every Tablet.sign failed flaws { result is :flawed(given) and given == flaws }
+  claim if result is :flawed(_) { Tablet.sign failed _ and identical(self, old self) }
+  claim (result is :down) == ((old @devices)[id].tablet is none)
+  claim if result is :crashed { (old @devices)[id].crashes_after is not none }
+  claim result is not :refused(_)
+
+  var running = @devices[id].tablet.take() else return :down
+  effects = running.sign() catch flaws {
+    @devices[id].tablet = running
+    return :flawed(flaws)
+  }
+
+  @confirm(running, effects)
+}
+
 pub fn Venue.seal(edit self, id: TabletId, name: Str, cut: [Size]) -> Outcome {
   claim if result is :confirmed(record) {
     @devices[id].journal == (old @devices)[id].journal + [record]
@@ -125,6 +150,7 @@ pub fn Venue.seal(edit self, id: TabletId, name: Str, cut: [Size]) -> Outcome {
   claim if result is :refused(_) { Tablet.seal failed _ and identical(self, old self) }
   claim (result is :down) == ((old @devices)[id].tablet is none)
   claim if result is :crashed { (old @devices)[id].crashes_after is not none }
+  claim result is not :flawed(_)
 
   var running = @devices[id].tablet.take() else return :down
   effects = running.seal(name, cut) catch refusal {

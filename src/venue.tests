@@ -67,3 +67,22 @@ test "the others sync while the head judge is down" {
   expect not venue.is_in_sync()
   expect venue.sync(100) and venue.vector_at(1) == [0, 0, 1]
 }
+
+test "a signature that's cut short by a crash spreads only if it was saved" {
+  written = each(0, 1)
+  var venue = Venue.new(2, 1, 1)
+  _ = venue.enter_score(1, 1, 0, 5)
+  venue.crash_in_next_save(1, written)
+  expect venue.sign(1) == :crashed
+  expect venue.sign(1) == :down
+
+  venue.restart(1)
+  expect venue.sync(100) and venue.vector_at(0) == [0, 1 + written]
+}
+
+test "a refusal to sign saves nothing, so a crash waits for the next save" {
+  var venue = Venue.new(2, 1, 1)
+  venue.crash_in_next_save(1, 0)
+  expect venue.sign(1) == :flawed(Flaws { blanks: [0] })
+  expect venue.enter_score(1, 1, 0, 5) == :crashed
+}
