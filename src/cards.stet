@@ -1,11 +1,15 @@
 // A judge's card is their scores for all the entrants, whoever entered them. This says how a card
 // stands in a given set of edits.
 import ./conflicts
-import ./edits { Edit, EntrantId, Entry, TabletId, entries_in }
+import ./edits { Edit, EntrantId, Entry, Signature, TabletId, entries_in }
 import ./ranking { edits_to }
 
 // What stops a card from being signed. The entrants are in the order that they were listed.
 pub data Flaws { blanks: List<EntrantId> = [], conflicts: List<EntrantId> = [] }
+
+// `signature` is the judge's latest. If there is one, `uncovered` are the entries on the card that
+// it hadn't seen, even those that lost or were replaced.
+pub data Card { judge: TabletId, signature: Signature?, uncovered: List<Entry>, flaws: Flaws }
 
 pub fn Flaws.is_empty(self) -> Bool { @blanks.is_empty() and @conflicts.is_empty() }
 
@@ -28,4 +32,43 @@ pub fn flaws_of(judge: TabletId, entries: [Entry], entrant_count: Size) -> Flaws
   }
 
   flaws
+}
+
+fn latest_signature(judge: TabletId, counted: [Edit]) -> Signature? {
+  claim if result is some(latest) { is_latest(latest, counted) and latest.author == judge }
+  claim (result is none) == every change in counted {
+    not (change is :signature(signature) and signature.author == judge)
+  }
+
+  var latest: Signature? = none
+  for change in counted {
+    :signature(signature) = change else continue
+    if signature.author != judge { continue }
+    if latest is some(other) and other.seen[judge] > signature.seen[judge] { continue }
+    latest = signature
+  }
+
+  latest
+}
+
+pub spec fn is_latest(signature: Signature, counted: [Edit]) -> Bool {
+  counted.has(:signature(signature)) and every change in counted {
+    if change is :signature(other) and other.author == signature.author {
+      other.seen[other.author] <= signature.seen[signature.author]
+    }
+  }
+}
+
+// Each judge's card, in the order that they were listed.
+pub fn cards_in(counted: [Edit], judge_count: Size, entrant_count: Size) -> List<Card> {
+  entries = edits.without_signatures(counted)
+  List.filled_by(judge_count, judge => {
+    signature = latest_signature(judge, counted)
+    uncovered = entries.filter(
+      entry => entry.judge == judge
+        and signature is some(latest)
+        and not entry.is_within(latest.seen)
+    )
+    Card { judge, signature, uncovered, flaws: flaws_of(judge, entries, entrant_count) }
+  })
 }

@@ -1,6 +1,7 @@
 // What one tablet holds. It only ever grows.
 part proofs/ledger
 
+import ./cards { Card }
 import ./conflicts { stands }
 import ./cuts { included, is_sealable }
 import ./edits { Edit, Entry, Vector, entries_in }
@@ -149,6 +150,13 @@ pub fn Ledger.sealed_ranking(self, name: Str) -> Ranking? {
 
   seal = try @seal_named(name)
   @ranking_at(seal.cut)
+}
+
+pub fn Ledger.cards_at(self, cut: [Size]) -> List<Card> {
+  require cut.size == @logs.size
+  claim result == cards.cards_in(included(@logs, cut), @logs.size, @entrant_count)
+
+  cards.cards_in(cuts.edits_within(@logs, cut), @logs.size, @entrant_count)
 }
 
 // A cut counts each held edit that it stands for, and no other.

@@ -416,3 +416,49 @@ test "nobody can sign for another judge" with scenarios {
       == CommandResult { exit_code: 2, stderr: "tablets: line 4: expected sign TABLET\n" }
   })
 }
+
+test "cards goes by each judge's latest signature in the cut" with scenarios {
+  expect_script(
+    [
+      "judges hana bo cy",
+      "entrants Ada",
+      "score hana Ada 1",
+      "sign hana",
+      "score bo Ada 2",
+      "sign bo",
+      "score hana Ada 3 for bo",
+      "score bo Ada 4",
+      "wait 20",
+      "cards cy heat",
+      "seal hana heat",
+      "score bo Ada 5",
+      "sign bo",
+      "wait 20",
+      "cards cy",
+      "cards cy heat",
+      "crash cy",
+      "cards cy",
+    ],
+    [
+      "hana#1 sets hana's score for Ada to 1, having seen hana=0 bo=0 cy=0",
+      "hana#2 signs hana's card, having seen hana=1 bo=0 cy=0",
+      "bo#1 sets bo's score for Ada to 2, having seen hana=0 bo=0 cy=0",
+      "bo#2 signs bo's card, having seen hana=0 bo=1 cy=0",
+      "hana#3 sets bo's score for Ada to 3, having seen hana=2 bo=0 cy=0",
+      "bo#3 sets bo's score for Ada to 4, having seen hana=0 bo=2 cy=0",
+      "cy holds no seal named heat",
+      "hana seals heat at hana=3 bo=3 cy=0",
+      "bo#4 sets bo's score for Ada to 5, having seen hana=3 bo=3 cy=0",
+      "bo#5 signs bo's card, having seen hana=3 bo=4 cy=0",
+      "cards on cy, not sealed, at hana=3 bo=5 cy=0",
+      "  hana signed with hana#2",
+      "  bo signed with bo#5",
+      "  cy has not signed; no score for Ada",
+      "cards for heat on cy, sealed at hana=3 bo=3 cy=0",
+      "  hana signed with hana#2",
+      "  bo must sign again: bo#2 doesn't cover hana#3, bo#3; conflict over Ada",
+      "  cy has not signed; no score for Ada",
+      "cy is down",
+    ],
+  )
+}

@@ -38,6 +38,10 @@ pub fn Contest.perform(edit self, step: Step) -> List<Text> {
       running = @venue.devices[on].tablet else return [@down_text(on)]
       return @show(@roster.judges[on], running.ledger, name)
     }
+    :cards(on, name) => {
+      running = @venue.devices[on].tablet else return [@down_text(on)]
+      return @cards(@roster.judges[on], running.ledger, name)
+    }
     :log(on) => {
       running = @venue.devices[on].tablet else return [@down_text(on)]
       return @log(@roster.judges[on], running.ledger)
@@ -122,12 +126,33 @@ fn Contest.show(self, tablet: Str, held: Ledger, name: Text?) -> List<Text> {
     report.ranking_lines(@roster, held.ranking_at(held.vector())),
   )
   (some(seal), some(sealed)) = (held.seal_named(wanted), held.sealed_ranking(wanted))
-    else return ["{tablet} holds no seal named {wanted}"]
+    else return [no_seal_text(tablet, wanted)]
   section(
     "{wanted} on {tablet}, sealed at {report.vector_text(@roster, seal.cut)}",
     report.ranking_lines(@roster, sealed),
   )
 }
+
+fn Contest.cards(self, tablet: Str, held: Ledger, name: Text?) -> List<Text> {
+  // The cards that are put into words are those at the cut of the seal that was asked for.
+  claim before report.card_lines(_, shown) {
+    if name is some(wanted) {
+      held.seal_named(wanted) is some(seal) and held.cards_at(seal.cut) == shown
+    }
+  }
+
+  wanted = name else return section(
+    "cards on {tablet}, not sealed, at {report.vector_text(@roster, held.vector())}",
+    report.card_lines(@roster, held.cards_at(held.vector())),
+  )
+  seal = held.seal_named(wanted) else return [no_seal_text(tablet, wanted)]
+  section(
+    "cards for {wanted} on {tablet}, sealed at {report.vector_text(@roster, seal.cut)}",
+    report.card_lines(@roster, held.cards_at(seal.cut)),
+  )
+}
+
+fn no_seal_text(tablet: Str, name: Str) -> Text { "{tablet} holds no seal named {name}" }
 
 fn Contest.log(self, tablet: Str, held: Ledger) -> List<Text> {
   changes = held.edits_beyond(List.filled(held.logs.size, Size(0)))

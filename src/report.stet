@@ -1,6 +1,7 @@
-// Puts edits, refusals and rankings into words. Edits are numbered from 1, so bo#2 is bo's second.
+// Puts edits, refusals, cards and rankings into words. Edits are numbered from 1, so bo#2 is bo's
+// second.
 import unicode
-import ./cards { Flaws }
+import ./cards { Card, Flaws }
 import ./conflicts { Score }
 import ./cuts { Gap, Span }
 import ./edits { Edit, EntrantId, Entry, head }
@@ -66,6 +67,21 @@ pub fn flaws_text(roster: Roster, flaws: Flaws) -> Text {
   }
 
   parts.join("; ")
+}
+
+fn signing_text(roster: Roster, card: Card) -> Text {
+  signature = card.signature else return "has not signed"
+  name = edit_name(roster, :signature(signature))
+  if card.uncovered.is_empty() { return "signed with {name}" }
+  uncovered = card.uncovered.map(entry => edit_name(roster, :entry(entry)))
+  "must sign again: {name} doesn't cover {uncovered.join(", ")}"
+}
+
+pub fn card_lines(roster: Roster, shown: [Card]) -> List<Text> {
+  shown.map(card => {
+    line = "{roster.judges[card.judge]} {signing_text(roster, card)}"
+    if card.flaws.is_empty() { line } else { "{line}; {flaws_text(roster, card.flaws)}" }
+  })
 }
 
 // A table with a column for each judge, and then a line for each conflict.

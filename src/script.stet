@@ -11,6 +11,7 @@ pub type Step =
   | sign(TabletId)
   | seal(on: TabletId, name: Text, cut: Vector?)  // With no cut, it's all that the tablet holds.
   | show(on: TabletId, seal: Text?)
+  | cards(on: TabletId, seal: Text?)
   | log(TabletId)
   | network(Conditions)
   | split(List<TabletId>)
@@ -33,6 +34,7 @@ table Keyword | usage: Str {
   sign        | "sign TABLET"
   seal        | "seal TABLET NAME [TABLET=COUNT...]"
   show        | "show TABLET [SEAL]"
+  cards       | "cards TABLET [SEAL]"
   log         | "log TABLET"
   network     | "network [loss=PERCENT] [repeat=PERCENT] [delay=TICKS]"
   split       | "split TABLET..."
@@ -90,6 +92,7 @@ fn with_first_spelling(take step: Step, edit by_appearance: Map<Text, Text>) -> 
   match step {
     :seal(on, name, cut) => :seal(on, by_appearance.get_or_insert(appearance(name), name), cut)
     :show(on, some(name)) => :show(on, by_appearance.get_or_insert(appearance(name), name))
+    :cards(on, some(name)) => :cards(on, by_appearance.get_or_insert(appearance(name), name))
     else => step
   }
 }
@@ -154,6 +157,8 @@ pub fn Roster.parse_step(self, words: [Str]) -> Step {
     (:seal, [on, name, ..]) => :seal(@judge(on), parse_seal_name(name), @parse_cut(words[3..]))
     (:show, [on]) => :show(@judge(on), none)
     (:show, [on, name]) => :show(@judge(on), parse_seal_name(name))
+    (:cards, [on]) => :cards(@judge(on), none)
+    (:cards, [on, name]) => :cards(@judge(on), parse_seal_name(name))
     (:log, [on]) => :log(@judge(on))
     (:network, settings) => :network(parse_conditions(settings))
     (:split, [_, ..]) => :split(words[1..].map(name => @judge(name)))

@@ -26,6 +26,8 @@ test step_of {
   "seal hana a#2 bo=1 # b"  => :seal(0, "a#2", [0, 1, 0])
   "show cy"                 => :show(2, none)
   "show cy final"           => :show(2, "final")
+  "cards cy"                => :cards(2, none)
+  "cards cy final"          => :cards(2, "final")
   "log bo"                  => :log(1)
   "network"                 => :network(Conditions { loss: 0, repeat: 0, max_delay: 1 })
   "network delay=4 loss=20" => :network(Conditions { loss: 20, repeat: 0, max_delay: 4 })
@@ -146,6 +148,8 @@ const every_form: List<Text> = [
   "seal hana final hana=1 bo=2",
   "show bo",
   "show bo final",
+  "cards bo",
+  "cards bo final",
   "log bo",
   "network",
   "network loss=1 repeat=2 delay=3",
