@@ -13,6 +13,12 @@ pub data Card { judge: TabletId, signature: Signature?, uncovered: List<Entry>, 
 
 pub fn Flaws.is_empty(self) -> Bool { @blanks.is_empty() and @conflicts.is_empty() }
 
+// A tablet never signs a flawed card, so only an uncovered entry can bring a flaw. Testing the
+// flaws too means that certifying needn't trust another tablet for that.
+pub fn Card.is_signed(self) -> Bool {
+  @signature is not none and @uncovered.is_empty() and @flaws.is_empty()
+}
+
 pub fn flaws_of(judge: TabletId, entries: [Entry], entrant_count: Size) -> Flaws {
   // They're just the scores that a ranking of these entries has as blank, or with a loser.
   claim every entrant in result.blanks + result.conflicts { entrant < entrant_count }

@@ -29,10 +29,13 @@ pub fn Contest.perform(edit self, step: Step) -> List<Text> {
       outcome = @venue.sign(on)
       return [@outcome_text(on, "the signature", outcome)]
     }
-    :seal(on, name, cut) => {
+    :seal(on, name, cut) | :certify(on, name, cut) => {
       running = @venue.devices[on].tablet else return [@down_text(on)]
-      outcome = @venue.seal(on, name, cut else running.ledger.vector())
-      return [@outcome_text(on, name, outcome)]
+      certifies = step is :certify(..)
+      outcome = @venue.seal(on, name, cut else running.ledger.vector(), certifies)
+      heading = @outcome_text(on, name, outcome)
+      :refused(:unsigned(unsigned)) = outcome else return [heading]
+      return section(heading, report.card_lines(@roster, unsigned))
     }
     :show(on, name) => {
       running = @venue.devices[on].tablet else return [@down_text(on)]

@@ -49,6 +49,7 @@ pub fn refusal_text(roster: Roster, refusal: Refusal) -> Text {
     :not_head => "only {roster.judges[head]}, the head judge, can seal"
     :name_taken(cut) => "it's already sealed at {vector_text(roster, cut)}"
     :incomplete(gaps) => gaps.map(gap => gap_text(roster, gap)).join("; ")
+    :unsigned(_) => "not every card is signed"
   }
 }
 

@@ -10,6 +10,7 @@ pub type Step =
   | score(on: TabletId, judge: TabletId, entrant: EntrantId, points: Int)
   | sign(TabletId)
   | seal(on: TabletId, name: Text, cut: Vector?)  // With no cut, it's all that the tablet holds.
+  | certify(on: TabletId, name: Text, cut: Vector?)
   | show(on: TabletId, seal: Text?)
   | cards(on: TabletId, seal: Text?)
   | log(TabletId)
@@ -33,6 +34,7 @@ table Keyword | usage: Str {
   score       | "score TABLET ENTRANT POINTS [for JUDGE]"
   sign        | "sign TABLET"
   seal        | "seal TABLET NAME [TABLET=COUNT...]"
+  certify     | "certify TABLET NAME [TABLET=COUNT...]"
   show        | "show TABLET [SEAL]"
   cards       | "cards TABLET [SEAL]"
   log         | "log TABLET"
@@ -91,6 +93,8 @@ fn appearance(word: Str) -> Text {
 fn with_first_spelling(take step: Step, edit by_appearance: Map<Text, Text>) -> Step {
   match step {
     :seal(on, name, cut) => :seal(on, by_appearance.get_or_insert(appearance(name), name), cut)
+    :certify(on, name, cut) =>
+      :certify(on, by_appearance.get_or_insert(appearance(name), name), cut)
     :show(on, some(name)) => :show(on, by_appearance.get_or_insert(appearance(name), name))
     :cards(on, some(name)) => :cards(on, by_appearance.get_or_insert(appearance(name), name))
     else => step
@@ -155,6 +159,9 @@ pub fn Roster.parse_step(self, words: [Str]) -> Step {
     (:sign, [on]) => :sign(@judge(on))
     (:seal, [on, name]) => :seal(@judge(on), parse_seal_name(name), none)
     (:seal, [on, name, ..]) => :seal(@judge(on), parse_seal_name(name), @parse_cut(words[3..]))
+    (:certify, [on, name]) => :certify(@judge(on), parse_seal_name(name), none)
+    (:certify, [on, name, ..]) =>
+      :certify(@judge(on), parse_seal_name(name), @parse_cut(words[3..]))
     (:show, [on]) => :show(@judge(on), none)
     (:show, [on, name]) => :show(@judge(on), parse_seal_name(name))
     (:cards, [on]) => :cards(@judge(on), none)

@@ -24,6 +24,8 @@ test step_of {
   "seal hana final"         => :seal(0, "final", none)
   "seal hana a cy=2 hana=1" => :seal(0, "a", [1, 0, 2])
   "seal hana a#2 bo=1 # b"  => :seal(0, "a#2", [0, 1, 0])
+  "certify hana final"      => :certify(0, "final", none)
+  "certify hana a cy=2"     => :certify(0, "a", [0, 0, 2])
   "show cy"                 => :show(2, none)
   "show cy final"           => :show(2, "final")
   "cards cy"                => :cards(2, none)
@@ -58,6 +60,7 @@ test mistake_in {
   header + "score bo Al 1"         => "4: Al isn't an entrant"
   header + "score bo Ada 8.5"      => "4: '8.5' isn't a whole number of up to 64 bits"
   header + "seal hana bo=1"        => "4: expected the seal's name before bo=1"
+  header + "certify hana bo=1"     => "4: expected the seal's name before bo=1"
   header + "seal hana a bo"        => "4: expected bo=NUMBER"
   header + "seal hana a bo=1 bo=2" => "4: bo is given twice"
   header + "seal hana a bo=-1"     => "4: -1 isn't from 0 to 2^56"
@@ -146,6 +149,8 @@ const every_form: List<Text> = [
   "sign bo",
   "seal hana final",
   "seal hana final hana=1 bo=2",
+  "certify hana final",
+  "certify hana final hana=1 bo=2",
   "show bo",
   "show bo final",
   "cards bo",

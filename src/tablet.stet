@@ -1,6 +1,6 @@
 // The rules that each tablet follows. A tablet reaches no disk, network or clock itself: each call
 // returns what to save and what to send.
-import ./cards
+import ./cards { Card }
 import ./cuts { Gap, is_sealable }
 import ./edits { EntrantId, Entry, Signature, TabletId, Vector, head }
 import ./journal { Record, can_follow, can_replay }
@@ -35,7 +35,7 @@ pub spec fn sends_only(effects: Effects, records: [Record]) -> Bool {
   }
 }
 
-pub type Refusal = not_head | name_taken(cut: Vector) | incomplete(List<Gap>)
+pub type Refusal = not_head | name_taken(cut: Vector) | incomplete(List<Gap>) | unsigned(List<Card>)
 
 pub type Tablet { pub readonly id: TabletId, pub readonly ledger: Ledger, last_asked: TabletId }
   claim @id < @ledger.logs.size
@@ -105,12 +105,14 @@ pub fn Tablet.sign(edit self) -> Effects {
   @publish(:edited(:signature(Signature { author: @id, seen })))
 }
 
-pub fn Tablet.seal(edit self, name: Str, cut: [Size]) -> Effects {
+// To certify is to seal with one more check: that every card is signed in the cut.
+pub fn Tablet.seal(edit self, name: Str, cut: [Size], certifies: Bool = false) -> Effects {
   require cut.size == @ledger.logs.size
   claim succeeds
     == (@id == head
       and (every held in old @ledger.seals { held.name != name })
-      and is_sealable(old @ledger.logs, cut))
+      and is_sealable(old @ledger.logs, cut)
+      and (not certifies or every card in (old @ledger).cards_at(cut) { card.is_signed() }))
   claim if fails { self == old self }
   claim @last_asked == old @last_asked
 
@@ -126,6 +128,15 @@ pub fn Tablet.seal(edit self, name: Str, cut: [Size]) -> Effects {
       and every gap in missing { cuts.is_real(gap, @ledger.logs, cut) }
   }
 
+  // Signatures are the last reason, and it gives just the cards that aren't signed.
+  claim if fails :unsigned(given) {
+    certifies
+      and @id == head
+      and @ledger.seal_named(name) is none
+      and is_sealable(@ledger.logs, cut)
+      and given == @ledger.cards_at(cut).filter(card => not card.is_signed())
+  }
+
   claim if succeeds {
     result.save is [:sealed(made)]
       and made.name == name
@@ -139,6 +150,11 @@ pub fn Tablet.seal(edit self, name: Str, cut: [Size]) -> Effects {
   if @ledger.seal_named(name) is some(held) { fail Refusal.name_taken(held.cut) }
   gaps = cuts.gaps(@ledger.logs, cut)
   if not gaps.is_empty() { fail Refusal.incomplete(gaps) }
+  if certifies {
+    unsigned = @ledger.cards_at(cut).filter(card => not card.is_signed())
+    if not unsigned.is_empty() { fail Refusal.unsigned(unsigned) }
+  }
+
   @publish(:sealed(Seal { position: @ledger.seals.size, name, cut }))
 }
 

@@ -132,7 +132,13 @@ pub fn Venue.sign(edit self, id: TabletId) -> Outcome {
   @confirm(running, effects)
 }
 
-pub fn Venue.seal(edit self, id: TabletId, name: Str, cut: [Size]) -> Outcome {
+pub fn Venue.seal(
+  edit self,
+  id: TabletId,
+  name: Str,
+  cut: [Size],
+  certifies: Bool = false,
+) -> Outcome {
   claim if result is :confirmed(record) {
     @devices[id].journal == (old @devices)[id].journal + [record]
       and record is :sealed(made)
@@ -141,8 +147,8 @@ pub fn Venue.seal(edit self, id: TabletId, name: Str, cut: [Size]) -> Outcome {
   }
 
   // The tablet is asked for this very seal, so a refusal is about the cut that was named.
-  claim before Tablet.seal(asked, its_name, its_cut) {
-    asked.id == id and its_name == name and its_cut == cut
+  claim before Tablet.seal(asked, its_name, its_cut, it_certifies) {
+    asked.id == id and its_name == name and its_cut == cut and it_certifies == certifies
   }
 
   // A running tablet's refusal is passed on as it is, and changes nothing.
@@ -153,7 +159,7 @@ pub fn Venue.seal(edit self, id: TabletId, name: Str, cut: [Size]) -> Outcome {
   claim result is not :flawed(_)
 
   var running = @devices[id].tablet.take() else return :down
-  effects = running.seal(name, cut) catch refusal {
+  effects = running.seal(name, cut, certifies) catch refusal {
     @devices[id].tablet = running
     return :refused(refusal)
   }
