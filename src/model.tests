@@ -1,6 +1,8 @@
 // Compares the tablets with a slow model that's written from the spec's words. The model never
 // reads an edit's vector: it notes which edits were on the author's disk at the time.
 import random
+import ./cards { Card, Flaws }
+import ./edits { Edit }
 import ./network { Conditions }
 import ./ranking { Ranking }
 import ./venue { Venue }
@@ -16,7 +18,18 @@ data Entry { id: Id, seen: List<Id>, judge: Int, entrant: Int, points: Int }
 // Each judge's points, with the winner first and then the losers from lowest to highest.
 data Line { place: Int, entrant: Int, total: i128, points: List<List<Int>> }
 
-type Model { entries: List<Entry> = [], sealed: Map<Text, List<Line>> = Map() }
+// `shown` is the standings on the judge's tablet as they signed.
+data Signing { id: Id, seen: List<Id>, shown: List<Line> }
+
+data CardLine { judge: Int, signature: Id?, uncovered: List<Id>, flaws: Flaws }
+
+type Model {
+  entries: List<Entry> = [],
+  signings: List<Signing> = [],
+  sealed: Map<Text, List<Line>> = Map(),
+  sealed_cards: Map<Text, List<CardLine>> = Map(),
+  certified_count: Int = 0,
+}
 
 fn saved_ids(venue: Venue, on: Size) -> List<Id> {
   var ids = List<Id>()
@@ -78,16 +91,133 @@ fn lines_of(ranking: Ranking) -> List<Line> {
   })
 }
 
-fn Model.enter_score(edit self, edit venue: Venue, on: Size, edit rng: random.Rng) {
+fn Model.card(self, counted: [Id], judge: Int) -> CardLine {
+  entrants = List.filled_by(entrant_count, entrant => Size(entrant))
+  flaws = Flaws {
+    blanks: entrants.filter(entrant => @points(counted, judge, entrant).size == 0),
+    conflicts: entrants.filter(entrant => @points(counted, judge, entrant).size > 1),
+  }
+
+  latest = @signings.last_where(signing => signing.id.0 == judge and counted.has(signing.id))
+    else return CardLine { judge, signature: none, uncovered: [], flaws }
+  own = @entries.filter(entry => entry.judge == judge).map(entry => entry.id)
+  uncovered = own.filter(id => counted.has(id) and not latest.seen.has(id)).sorted()
+  CardLine { judge, signature: latest.id, uncovered, flaws }
+}
+
+fn CardLine.is_signed(self) -> Bool { @signature is not none and @uncovered.is_empty() }
+
+fn Model.cards(self, counted: [Id]) -> List<CardLine> {
+  List.filled_by(judge_count, judge => @card(counted, judge))
+}
+
+fn id_of(change: Edit) -> Id { (change.author(), change.position() + 1) }
+
+fn card_lines_of(shown: [Card]) -> List<CardLine> {
+  shown.map(card => CardLine {
+    judge: card.judge,
+    signature: card.signature.map(signature => id_of(:signature(signature))),
+    uncovered: card.uncovered.map(entry => id_of(:entry(entry))),
+    flaws: card.flaws,
+  })
+}
+
+fn Model.ids(self) -> List<Id> {
+  @entries.map(entry => entry.id) + @signings.map(signing => signing.id)
+}
+
+fn Model.seen_by(self, id: Id) -> List<Id> {
+  if @entries.first_where(entry => entry.id == id) is some(entry) { return entry.seen }
+  signing = @signings.first_where(made => made.id == id) else panic("no such edit")
+  signing.seen
+}
+
+fn Model.next_id(self, on: Size) -> Id { (on, 1 + @ids().count(id => id.0 == on)) }
+
+fn Model.enter_any_score(edit self, edit venue: Venue, on: Size, edit rng: random.Rng) {
+  @enter_score(edit venue, on, rng.below(judge_count), rng.below(entrant_count), rng.between(-1, 3))
+}
+
+fn Model.enter_score(
+  edit self,
+  edit venue: Venue,
+  on: Size,
+  judge: Size,
+  entrant: Size,
+  points: Int,
+) {
   seen = saved_ids(venue, on)
-  id = (Int(on), 1 + @entries.count(entry => entry.id.0 == on))
-  judge = rng.below(judge_count)
-  entrant = rng.below(entrant_count)
-  points = rng.between(-1, 3)
+  id = @next_id(on)
   outcome = venue.enter_score(on, judge, entrant, points)
   is_saved = saved_ids(venue, on).has(id)
   if outcome is :confirmed(_) { expect is_saved }
   if is_saved { @entries.push(Entry { id, seen, judge, entrant, points }) }
+}
+
+fn Model.sign(edit self, edit venue: Venue, on: Size) {
+  running = venue.devices[on].tablet else return
+  shown = lines_of(running.ledger.ranking_at(running.ledger.vector()))
+  (id, seen) = (@next_id(on), saved_ids(venue, on))
+  flaws = @card(seen, on).flaws
+  outcome = venue.sign(on)
+  is_saved = saved_ids(venue, on).has(id)
+  if flaws == Flaws {} {
+    expect outcome == :crashed or (outcome is :confirmed(_) and is_saved)
+  } else {
+    expect outcome == :flawed(flaws) and not is_saved
+  }
+
+  if is_saved { @signings.push(Signing { id, seen, shown }) }
+}
+
+// The judge mends each flaw that their tablet shows, and signs.
+fn Model.finish_card(edit self, edit venue: Venue, on: Size, edit rng: random.Rng) {
+  flaws = @card(saved_ids(venue, on), on).flaws
+  for entrant in flaws.blanks + flaws.conflicts {
+    @enter_score(edit venue, on, on, entrant, rng.between(-1, 3))
+  }
+
+  @sign(edit venue, on)
+}
+
+// Tries a new name, at all that the head judge's tablet holds, or held a few edits ago.
+fn Model.certify(edit self, edit venue: Venue, edit rng: random.Rng) {
+  name = "final{@sealed.size}"
+  held = saved_ids(venue, 0)
+  counted = held.first_items(max(held.size - rng.below(4), 0))
+  cut = List.filled_by(judge_count, author => Size(counted.count(id => id.0 == author)))
+  unsigned = @cards(counted).filter(card => not card.is_signed())
+  saved_before = venue.devices[0].journal.size
+  outcome = venue.seal(0, name, cut, certifies: true)
+  is_saved = venue.devices[0].journal.size > saved_before
+  if outcome == :down { return }
+  if unsigned.is_empty() {
+    expect outcome == :crashed or (outcome is :confirmed(_) and is_saved)
+  } else {
+    expect outcome is :refused(:unsigned(given)) and card_lines_of(given) == unsigned
+    expect not is_saved
+  }
+
+  if not is_saved { return }
+  @note_seal(name, counted)
+  @certified_count += 1
+
+  // There's no blank and no conflict, and each score is the one that its judge was shown.
+  for judge in 0..judge_count {
+    latest = @signings.last_where(signing => signing.id.0 == judge and counted.has(signing.id))
+      else panic("a judge hasn't signed")
+    for line in @sealed[name] {
+      expect line.points[judge].size == 1
+      expect latest.shown.any(
+        was => was.entrant == line.entrant and was.points[judge] == line.points[judge]
+      )
+    }
+  }
+}
+
+fn Model.note_seal(edit self, name: Str, counted: [Id]) {
+  @sealed[name] = @ranking(counted)
+  @sealed_cards[name] = @cards(counted)
 }
 
 // Tries a cut that some edit had seen, with one count perhaps changed.
@@ -99,9 +229,9 @@ fn Model.seal(edit self, edit venue: Venue, name: Str, edit rng: random.Rng) {
   counted = ids_in(cut)
   held = saved_ids(venue, 0)
   absent = counted.filter(id => not held.has(id))
-  outside = @entries
-    .filter(entry => counted.has(entry.id) and held.has(entry.id))
-    .flat_map(entry => entry.seen.filter(id => not counted.has(id)))
+  outside = counted
+    .filter(id => held.has(id))
+    .flat_map(id => @seen_by(id).filter(seen => not counted.has(seen)))
   is_allowed = absent.is_empty() and outside.is_empty() and not @sealed.has(name)
   saved_before = venue.devices[0].journal.size
   match venue.seal(0, name, cut) {
@@ -127,15 +257,17 @@ fn Model.seal(edit self, edit venue: Venue, name: Str, edit rng: random.Rng) {
     :refused(why) => expect why is :name_taken(_) and @sealed.has(name)
   }
 
-  if venue.devices[0].journal.size > saved_before { @sealed[name] = @ranking(counted) }
+  if venue.devices[0].journal.size > saved_before { @note_seal(name, counted) }
 }
 
 fn Model.check(self, venue: Venue, on: Size) {
   running = venue.devices[on].tablet else return
   held = running.ledger
   expect lines_of(held.ranking_at(held.vector())) == @ranking(saved_ids(venue, on))
+  expect card_lines_of(held.cards_at(held.vector())) == @cards(saved_ids(venue, on))
   for seal in held.seals {
     expect held.sealed_ranking(seal.name).map(rows => lines_of(rows)) == @sealed.get(seal.name)
+    expect card_lines_of(held.cards_at(seal.cut)) == @sealed_cards[seal.name]
   }
 }
 
@@ -146,7 +278,7 @@ test "tablets match the model through losses, splits and crashes" (seed: Int) {
   for _ in 0..100 {
     on = rng.below(judge_count)
     match rng.below(16) {
-      0..=3 => model.enter_score(edit venue, on, edit rng)
+      0..=3 => model.enter_any_score(edit venue, on, edit rng)
       4..=5 => model.seal(edit venue, "round{rng.below(8)}", edit rng)
       6 => venue.split([on, rng.below(judge_count)])
       7..=8 => venue.join([on])
@@ -158,6 +290,10 @@ test "tablets match the model through losses, splits and crashes" (seed: Int) {
     model.check(venue, on)
   }
 
+  model.check_all_arrive(edit venue)
+}
+
+fn Model.check_all_arrive(self, edit venue: Venue) {
   for on in 0..judge_count {
     venue.join([on])
     venue.restart(on)
@@ -165,8 +301,44 @@ test "tablets match the model through losses, splits and crashes" (seed: Int) {
 
   expect venue.sync(10_000)
   for on in 0..judge_count {
-    expect saved_ids(venue, on).sorted() == model.entries.map(entry => entry.id).sorted()
-    expect venue.devices[on].tablet?.ledger.seals.size == model.sealed.size
+    expect saved_ids(venue, on).sorted() == @ids().sorted()
+    expect venue.devices[on].tablet?.ledger.seals.size == @sealed.size
+    @check(venue, on)
+  }
+}
+
+// Returns how many results were certified.
+fn check_signing(seed: Int) -> Int {
+  var rng = random.stream(seed, 1), model = Model {}
+  var venue = Venue.new(judge_count, entrant_count, seed)
+  venue.set_conditions(Conditions { loss: rng.below(40), repeat: 30, max_delay: 3 })
+  for _ in 0..150 {
+    on = rng.below(judge_count)
+    match rng.below(36) {
+      0..=1 => model.enter_any_score(edit venue, on, edit rng)
+      2 => model.sign(edit venue, on)
+      3..=9 => model.finish_card(edit venue, on, edit rng)
+      10..=13 => model.certify(edit venue, edit rng)
+      14 => model.seal(edit venue, "round{rng.below(8)}", edit rng)
+      15 => venue.split([on, rng.below(judge_count)])
+      16..=20 => venue.join([on])
+      21 => venue.crash_in_next_save(on, rng.below(3))
+      22..=25 => if not venue.is_up(on) or rng.chance(0.3) { venue.restart(on) }
+      else => venue.tick()
+    }
+
     model.check(venue, on)
   }
+
+  model.check_all_arrive(edit venue)
+  model.certified_count
+}
+
+test "signing and certifying match the model through losses, splits and crashes" (seed: Int) {
+  set_time_limit(120s)
+  _ = check_signing(seed)
+}
+
+test "that holds in contests with several certified results" {
+  expect List.filled_by(10, seed => check_signing(seed)).sum() >= 5
 }
