@@ -1,4 +1,4 @@
-import ./edits { Entry }
+import ./edits { Entry, Signature }
 
 // A ledger in which the head judge has given these points in turn, and perhaps sealed some of them.
 fn ledger_of(points: [Int], cut: Size? = none, entrant_count: Size = 1) -> Ledger {
@@ -76,4 +76,24 @@ test "glances notice a changed old record, and at once up to 300 records" {
   audit.glance(0, ledger_of(history, cut: 1))
   for _ in 1..glances_needed { audit.glance(0, changed) }
   expect audit.glance(0, changed) fails found and found == breach
+}
+
+// The head judge has given a score, and the other judge has signed, perhaps having seen it.
+fn ledger_with_signature(seen: Vector?) -> Ledger {
+  var held = Ledger.new(2, 1)
+  expect held.add_edit(:entry(Entry { author: 0, seen: [0, 0], judge: 1, entrant: 0, points: 5 }))
+  if seen is some(vector) {
+    expect held.add_edit(:signature(Signature { author: 1, seen: vector }))
+  }
+
+  held
+}
+
+test "the audit notices a signature that differs, is lost or never arrives" {
+  var audit = Audit.new()
+  audit.observe(0, ledger_with_signature([1, 0]))
+  audit.observe(1, ledger_with_signature(none))
+  expect audit.check_all_arrived() fails :left_behind
+  expect audit.observe(1, ledger_with_signature([0, 0])) fails :edit_differs
+  expect audit.observe(0, ledger_with_signature(none)) fails :forgot
 }

@@ -1,10 +1,10 @@
 // What one tablet holds. It only ever grows.
 part proofs/ledger
 
-import ./cards { Card }
+import ./cards { Card, Flaws }
 import ./conflicts { stands }
 import ./cuts { included, is_sealable }
-import ./edits { Edit, Entry, Vector, entries_in }
+import ./edits { Edit, Entry, TabletId, Vector, entries_in }
 import ./journal { Record, can_follow, can_replay, is_held, logs_in, seals_in }
 import ./ranking { Ranking }
 
@@ -117,7 +117,7 @@ pub fn Ledger.seal_named(self, name: Str) -> read Seal? {
   @seals.first_where(seal => seal.name == name)
 }
 
-pub fn Ledger.entries_at(self, cut: [Size]) -> List<Entry> {
+fn Ledger.entries_at(self, cut: [Size]) -> List<Entry> {
   require cut.size == @logs.size
   claim result == entries_in(included(@logs, cut))
 
@@ -150,6 +150,11 @@ pub fn Ledger.sealed_ranking(self, name: Str) -> Ranking? {
 
   seal = try @seal_named(name)
   @ranking_at(seal.cut)
+}
+
+// The flaws of one card, in all that the tablet holds.
+pub fn Ledger.flaws_of(self, judge: TabletId) -> Flaws {
+  cards.flaws_of(judge, @entries_at(@vector()), @entrant_count)
 }
 
 pub fn Ledger.cards_at(self, cut: [Size]) -> List<Card> {

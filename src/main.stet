@@ -24,6 +24,7 @@ data RandomOptions {
   steps: Size = 300,    // how many steps in each run
   script: Bool,         // print the run as a script for play
   quick: Bool,          // reread old records less often, which can miss a brief change
+  signing: Bool,        // have judges sign their cards, and the head judge certify
 }
   where seed <= Int.max_value() - (runs - 1), "--seed is too large for that many runs",
     runs == 1 or not script, "--script prints just one run"
@@ -52,6 +53,7 @@ fn play_random(options: RandomOptions, make_run: fn(Shape, Int) -> Run) -> u8 {
     entrants: options.entrants,
     steps: options.steps,
     is_quick: options.quick,
+    has_signing: options.signing,
   }
 
   for offset in 0..options.runs {

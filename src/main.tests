@@ -350,7 +350,7 @@ test "a long run prints the same with either audit" with scenarios {
 
 test "a run is quick only if --quick is given" {
   quick = each(false, true)
-  options = RandomOptions { steps: 0, script: false, quick }
+  options = RandomOptions { steps: 0, script: false, quick, signing: false }
   exit_code = play_random(options, (shape, seed) => {
     expect shape.is_quick == quick
     stress.run(shape, seed)
@@ -359,13 +359,35 @@ test "a run is quick only if --quick is given" {
   expect exit_code == 0
 }
 
+test "--signing works with the other options" with scenarios {
+  shape = Shape { judges: 2, entrants: 3, steps: 60, has_signing: true }
+  command =
+    "{each("random", "random --quick")} --signing --seed 7 --judges 2 --entrants 3 --steps 60"
+  made_up = stress.run(shape, 7)
+  with_tool(() => {
+    expect run_command("{command} --script")
+      == CommandResult { stdout: made_up.script.join("\n") + "\n" }
+    expect run_command("{command} --runs 2").stdout
+      == "seed 7: {made_up.summary()}\nseed 8: {stress.run(shape, 8).summary()}\n"
+  })
+}
+
 // The tablets never break a rule, so this plants a breach in the run whose seed is 8.
 fn broken_at_seed_8(shape: Shape, seed: Int) -> Run {
   Run { ..stress.run(shape, seed), breach: if seed == 8 { Breach.forgot } else { none } }
 }
 
 test "random stops at a run that breaks a rule, and exits with 1" {
-  options = RandomOptions { seed: 7, runs: 3, judges: 1, steps: 0, script: false, quick: false }
+  options = RandomOptions {
+    seed: 7,
+    runs: 3,
+    judges: 1,
+    steps: 0,
+    script: false,
+    quick: false,
+    signing: false,
+  }
+
   expect play_random(options, broken_at_seed_8) == 1
   expect Console.print.calls.map(call => call.args.t) == [
     "seed 7: ok, 0 edits, 0 seals, 1 crash, 0 messages (0 repeated, 0 lost)",
@@ -375,7 +397,7 @@ test "random stops at a run that breaks a rule, and exits with 1" {
 
 test "random --script exits with 1 only if its run breaks a rule" {
   (seed, exit_code) = each((7, 0), (8, 1))
-  options = RandomOptions { seed, steps: 5, script: true, quick: false }
+  options = RandomOptions { seed, steps: 5, script: true, quick: false, signing: false }
   expect play_random(options, broken_at_seed_8) == exit_code
 }
 

@@ -2,7 +2,7 @@
 // of a script, so that `play` can repeat the run.
 import random
 import ./audit { Audit, Breach }
-import ./edits { TabletId, head }
+import ./edits { EntrantId, TabletId, head }
 import ./play { Contest }
 import ./report
 import ./script { Roster }
@@ -10,13 +10,22 @@ import ./script { Roster }
 pub type Count = Int where it >= 1
 
 // A quick run plays the same contest, but only glances at a tablet after each step.
-pub data Shape { judges: Count, entrants: Count, steps: Size, is_quick: Bool = false }
+pub data Shape {
+  judges: Count,
+  entrants: Count,
+  steps: Size,
+  is_quick: Bool = false,
+  has_signing: Bool = false,
+}
 
 // `script` ends at the step where the breach was noticed, if there was one.
 pub data Run { script: List<Text>, contest: Contest, breach: Breach? = none }
 
 // A run is split into this many rounds, each with its own name to seal.
 const round_count = 5
+
+// With signing there are fewer, since it takes many steps to get every card signed.
+const signing_round_count = 2
 
 // The tablets never break a rule, so a test passes an `onlooker` who remembers another contest.
 pub fn run(shape: Shape, seed: Int, take onlooker: Audit = Audit.new()) -> Run {
@@ -37,14 +46,27 @@ pub fn run(shape: Shape, seed: Int, take onlooker: Audit = Audit.new()) -> Run {
     contest: Contest.new(roster, seed),
   }
 
-  played.play_out(shape.steps, seed, edit onlooker, shape.is_quick) catch breach {
+  played.play_out(
+    shape.steps,
+    seed,
+    edit onlooker,
+    shape.is_quick,
+    shape.has_signing,
+  ) catch breach {
     played.breach = breach
   }
 
   played
 }
 
-fn Run.play_out(edit self, steps: Size, seed: Int, edit onlooker: Audit, is_quick: Bool = false) {
+fn Run.play_out(
+  edit self,
+  steps: Size,
+  seed: Int,
+  edit onlooker: Audit,
+  is_quick: Bool = false,
+  has_signing: Bool = false,
+) {
   // A run passes only if every tablet passes a full audit after the closing sync.
   claim if succeeds { Audit.check_all_arrived returned _ }
   claim before Audit.check_all_arrived(_) {
@@ -56,8 +78,10 @@ fn Run.play_out(edit self, steps: Size, seed: Int, edit onlooker: Audit, is_quic
   judges = copy @contest.roster.judges
   var rng = random.stream(seed, 1)  // The network has its own, so a replay needs only the lines.
   @perform("network loss={rng.below(60)} repeat={rng.below(40)} delay={rng.between(1, 10)}")
+  rounds = if has_signing { signing_round_count } else { round_count }
   for index in 0..steps {
-    (on, line) = choose_step(@contest, "round{index * round_count / steps + 1}", edit rng)
+    round = "round{index * rounds / steps + 1}"
+    (on, line) = choose_step(@contest, round, has_signing, edit rng)
     @perform(line)
     if not @contest.venue.is_up(on) { continue }
     held = @contest.ledger_of(on)
@@ -68,9 +92,29 @@ fn Run.play_out(edit self, steps: Size, seed: Int, edit onlooker: Audit, is_quic
   @perform("join {judges.join(" ")}")
   for judge in judges { @perform("restart {judge}") }
   @perform("sync")
+  if has_signing { @certify_final(edit rng) }
   for on in 0..judges.size { onlooker.observe(on, @contest.ledger_of(on)) }
   onlooker.check_all_arrived()
   for seal in copy @contest.ledger_of(head).seals { @perform("show {judges[head]} {seal.name}") }
+}
+
+// Has every judge finish and sign, so that a result is certified even if the steps were too few to
+// fill the cards. The tablets have to be running and in sync.
+fn Run.certify_final(edit self, edit rng: random.Rng) {
+  judges = copy @contest.roster.judges
+  @perform("certify {judges[head]} early")  // This is usually refused.
+  for on, judge in judges {
+    flaws = @contest.ledger_of(on).flaws_of(on)
+    for entrant in flaws.blanks + flaws.conflicts {
+      @perform(own_score_step(@contest.roster, on, entrant, edit rng))
+    }
+
+    @perform("sign {judge}")
+  }
+
+  @perform("sync")
+  @perform("certify {judges[head]} final")
+  @perform("sync")
 }
 
 fn Run.perform(edit self, line: Str) {
@@ -80,7 +124,12 @@ fn Run.perform(edit self, line: Str) {
 }
 
 // Returns a step, and the tablet to look at afterward.
-fn choose_step(contest: Contest, round: Str, edit rng: random.Rng) -> (TabletId, Text) {
+fn choose_step(
+  contest: Contest,
+  round: Str,
+  has_signing: Bool,
+  edit rng: random.Rng,
+) -> (TabletId, Text) {
   Roster { judges, entrants } = contest.roster
   on = rng.below(judges.size)
   tablet = judges[on]
@@ -90,7 +139,16 @@ fn choose_step(contest: Contest, round: Str, edit rng: random.Rng) -> (TabletId,
     return (on, if rng.chance(0.5) { "restart {tablet}" } else { "wait 1" })
   }
 
+  // Scores that kept coming would leave no card signed for long. So between a round's seal and its
+  // certified result, the judges only finish their cards.
+  held = contest.ledger_of(on)
+  is_signing = has_signing
+    and held.seal_named(round) is not none
+    and held.seal_named("{round}-certified") is none
   match rng.below(100) {
+    0..=39 if is_signing => (on, choose_card_step(contest, on, edit rng))
+    40..=49 if is_signing =>
+      (head, "certify {judges[head]} {round}-certified {choose_cut(contest, on, edit rng)}")
     0..=24 => (on, "score {tablet} {entrant} {rng.between(0, 10)}")
     25..=39 => (on, "score {tablet} {entrant} {rng.between(0, 10)} for {other}")
     40..=49 => (head, "seal {judges[head]} {round} {choose_cut(contest, on, edit rng)}")
@@ -101,6 +159,20 @@ fn choose_step(contest: Contest, round: Str, edit rng: random.Rng) -> (TabletId,
     72..=75 => (on, "crash {tablet} saving {rng.below(3)}")
     else => (on, "wait {rng.between(1, 8)}")
   }
+}
+
+// Signs the judge's card, though if it has flaws, it usually mends one instead.
+fn choose_card_step(contest: Contest, on: TabletId, edit rng: random.Rng) -> Text {
+  flaws = contest.ledger_of(on).flaws_of(on)
+  if rng.choice(flaws.blanks + flaws.conflicts) is some(entrant) and rng.chance(0.9) {
+    return own_score_step(contest.roster, on, entrant, edit rng)
+  }
+
+  "sign {contest.roster.judges[on]}"
+}
+
+fn own_score_step(roster: Roster, on: TabletId, entrant: EntrantId, edit rng: random.Rng) -> Text {
+  "score {roster.judges[on]} {roster.entrants[entrant]} {rng.between(0, 10)}"
 }
 
 // What tablet `on` holds, which the head judge may lack, and sometimes with one count lowered.

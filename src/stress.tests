@@ -29,6 +29,31 @@ test "a run's script repeats it, and meets each kind of trouble" {
   for trouble in troubles { expect transcript.contains(trouble) }
 }
 
+test "no run with signing breaks a rule, and each ends with a certified result" (
+  judges: Few,
+  entrants: Few,
+  steps: u8,
+  seed: Int,
+) {
+  shape = Shape { judges, entrants, steps, has_signing: true }
+  played = run(shape, seed)
+  expect played.breach is none
+  expect played.contest.ledger_of(judges - 1).seal_named("final") is not none
+  expect run(Shape { ..shape, is_quick: true }, seed).script == played.script
+}
+
+test "a run with signing certifies amid its faults, and meets each kind of refusal" {
+  played = run(Shape { judges: 4, entrants: 3, steps: 600, has_signing: true }, 1)
+  parsed = script.parse(played.script.join("\n"))
+  var again = Contest.new(parsed.roster, 1), transcript = ""
+  for step in parsed.steps { transcript.add(again.perform(step).join("\n")) }
+  expect again.ledger_of(head).logs == played.contest.ledger_of(head).logs
+  expect again.ledger_of(head).seals == played.contest.ledger_of(head).seals
+
+  events = ["-certified at", "refuses to sign", "has not signed", "confirming the signature"]
+  for event in events { expect transcript.contains(event) }
+}
+
 // An onlooker who has seen tablet `on` of three hold a first edit by `author` that no run makes.
 fn misled_onlooker(on: TabletId, author: TabletId) -> Audit {
   var held = Ledger.new(3, 1), onlooker = Audit.new()

@@ -99,10 +99,9 @@ pub fn Tablet.sign(edit self) -> Effects {
       and sends_only(result, result.save)
   }
 
-  seen = @ledger.vector()
-  flaws = cards.flaws_of(@id, @ledger.entries_at(seen), @ledger.entrant_count)
+  flaws = @ledger.flaws_of(@id)
   if not flaws.is_empty() { fail flaws }
-  @publish(:edited(:signature(Signature { author: @id, seen })))
+  @publish(:edited(:signature(Signature { author: @id, seen: @ledger.vector() })))
 }
 
 // To certify is to seal with one more check: that every card is signed in the cut.
