@@ -31,6 +31,7 @@ pub fn flaws_of(judge: TabletId, entries: [Entry], entrant_count: Size) -> Flaws
   own = entries.filter(entry => entry.judge == judge)
   var flaws = Flaws {}
   for entrant in 0..entrant_count {
+    proof either_filter_first(entries, entrant, judge)
     match conflicts.resolve(own.filter(entry => entry.entrant == entrant)) {
       none => flaws.blanks.push(entrant)
       some(score) => if not score.losers.is_empty() { flaws.conflicts.push(entrant) }
@@ -38,6 +39,16 @@ pub fn flaws_of(judge: TabletId, entries: [Entry], entrant_count: Size) -> Flaws
   }
 
   flaws
+}
+
+proof fn either_filter_first(entries: [Entry], entrant: Int, judge: Int) {
+  decreases entries.size
+  claim edits_to(entries, entrant, judge)
+    == entries.filter(entry => entry.judge == judge).filter(entry => entry.entrant == entrant)
+
+  if entries.size > 0 {
+    either_filter_first(entries[..entries.size - 1], entrant, judge)
+  }
 }
 
 fn latest_signature(judge: TabletId, counted: [Edit]) -> Signature? {
