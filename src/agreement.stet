@@ -78,6 +78,25 @@ pub proof fn one_ranking_for_each_name(
   }
 }
 
+// Any two tablets that hold a seal of this name, at any two times, have the same cards for it.
+pub proof fn one_set_of_cards_for_each_name(
+  earlier: Venue,
+  later: Venue,
+  one: TabletId,
+  other: TabletId,
+  a: Ledger,
+  b: Ledger,
+  name: Str,
+) {
+  require comes_after(later, earlier), runs_on(a, earlier, one), runs_on(b, later, other)
+  claim if a.seal_named(name) is some(first) and b.seal_named(name) is some(second) {
+    a.cards_at(first.cut) == b.cards_at(second.cut)
+  }
+
+  one_ranking_for_each_name(earlier, later, one, other, a, b, name)
+  edits_agree(earlier, later, one, other, a, b)
+}
+
 // Any two tablets that hold a cut's edits have the same winners, losers and places at that cut.
 pub proof fn one_ranking_for_each_cut(
   earlier: Venue,

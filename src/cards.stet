@@ -78,6 +78,24 @@ pub spec fn is_latest(signature: Signature, counted: [Edit]) -> Bool {
 
 // Each judge's card, in the order that they were listed.
 pub fn cards_in(counted: [Edit], judge_count: Size, entrant_count: Size) -> List<Card> {
+  claim result.size == judge_count
+  claim every judge, card in result {
+    card.judge == judge
+      and card.signature == latest_signature(judge, counted)
+      and card.flaws == flaws_of(judge, edits.without_signatures(counted), entrant_count)
+  }
+
+  // Every edit to the card that its signature hadn't seen is uncovered, and no other.
+  claim every card in result {
+    every entry: Entry {
+      card.uncovered.has(entry)
+        == (counted.has(:entry(entry))
+          and entry.judge == card.judge
+          and card.signature is some(latest)
+          and entry.seen[entry.author] >= (latest.seen.get(entry.author) else 0))
+    }
+  }
+
   entries = edits.without_signatures(counted)
   List.filled_by(judge_count, judge => {
     signature = latest_signature(judge, counted)

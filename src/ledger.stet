@@ -164,6 +164,19 @@ pub fn Ledger.cards_at(self, cut: [Size]) -> List<Card> {
   cards.cards_in(cuts.edits_within(@logs, cut), @logs.size, @entrant_count)
 }
 
+// What stops a judge from signing is just the blanks and conflicts in their column of the
+// standings.
+pub proof fn flaws_match_standings(held: Ledger, judge: TabletId) {
+  require judge < held.logs.size
+  claim every row in held.ranking_at(held.vector()) {
+    flaws = held.flaws_of(judge)
+    score = row.tally.scores[judge]
+    flaws.blanks.has(row.tally.entrant) == (score is none)
+      and flaws.conflicts.has(row.tally.entrant)
+        == (score is some(entered) and entered.losers.size > 0)
+  }
+}
+
 // A cut counts each held edit that it stands for, and no other.
 pub proof fn cut_fixes_what_counts(held: Ledger, cut: [Size], change: Edit) {
   require cut.size == held.logs.size

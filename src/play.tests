@@ -45,6 +45,24 @@ test "a seal is printed the same on every tablet, after every step" (seed: Int) 
 
 test "that holds in a contest with several seals" { expect check_shows(1) >= 3 }
 
+test "a seal's cards are printed the same on every tablet, after every step" (seed: Int) {
+  made_up = stress.run(Shape { judges: 3, entrants: 2, steps: 120, has_signing: true }, seed)
+  parsed = script.parse(made_up.script.join("\n"))
+  var contest = Contest.new(parsed.roster, seed), first_shown = Map<Text, List<Text>>()
+  for step in parsed.steps {
+    _ = contest.perform(step)
+    for on in contest.running() {
+      for seal in copy contest.ledger_of(on).seals {
+        lines =
+          contest.perform(:cards(on, seal.name)).map(line => line.replace(" on j{on + 1},", ""))
+        expect first_shown.get_or_insert(seal.name, lines) == lines
+      }
+    }
+  }
+
+  expect first_shown["final"].count(line => line.contains("signed with")) == 3
+}
+
 // Plays a made-up contest with syncs of every length among its steps. Returns how many tablets that
 // "in sync" didn't name were compared with the head judge's.
 fn check_syncs(seed: Int) -> Int {

@@ -39,6 +39,7 @@ pub fn rank(counted: [Entry], judge_count: Size, entrant_count: Size) -> Ranking
   // Nobody is left out, or listed twice.
   claim result.size == entrant_count
   claim every entrant in 0..entrant_count { result.any(row => row.tally.entrant == entrant) }
+  claim every row in result { row.tally.entrant < entrant_count }
 
   // Each score is decided by the edits to that score, and by no others.
   claim every row in result {

@@ -89,6 +89,8 @@ pub fn Tablet.enter_score(edit self, judge: TabletId, entrant: EntrantId, points
 
 // Signs its own judge's card, or fails with that card's flaws.
 pub fn Tablet.sign(edit self) -> Effects {
+  claim succeeds == (old @ledger).flaws_of(@id).is_empty()
+  claim if fails given { given == @ledger.flaws_of(@id) }
   claim if fails { self == old self }
   claim @last_asked == old @last_asked
   claim if succeeds {
