@@ -4,7 +4,7 @@ part proofs/ledger
 import ./cards { Card, Flaws }
 import ./conflicts { stands }
 import ./cuts { included, is_sealable }
-import ./edits { Edit, Entry, TabletId, Vector, entries_in }
+import ./edits { Edit, Entry, Signature, TabletId, Vector, entries_in }
 import ./journal { Record, can_follow, can_replay, is_held, logs_in, seals_in }
 import ./ranking { Ranking }
 
@@ -182,6 +182,24 @@ pub proof fn cut_fixes_what_counts(held: Ledger, cut: [Size], change: Edit) {
   require cut.size == held.logs.size
   claim included(held.logs, cut).has(change)
     == (change.is_within(cut) and held.logs[change.author()].has(change))
+}
+
+// The last `require` is what `Tablet.sign` and `add_edit` are claimed to do with a signature.
+pub proof fn signature_changes_no_ranking(
+  earlier: Ledger,
+  later: Ledger,
+  made: Signature,
+  cut: [Size],
+) {
+  require cut.size == earlier.logs.size, made.author < earlier.logs.size
+  require later.entrant_count == earlier.entrant_count
+  require later.logs
+    == earlier.logs.with_item_at(made.author, earlier.logs[made.author] + [:signature(made)])
+  claim later.ranking_at(later.vector()) == earlier.ranking_at(earlier.vector())
+  claim later.ranking_at(cut) == earlier.ranking_at(cut)
+
+  same_entries_included(earlier.logs, later.logs, cut, cut)
+  same_entries_included(earlier.logs, later.logs, earlier.vector(), later.vector())
 }
 
 // With the claims on a Tablet, this says that a restart gives the same ledger back.

@@ -89,3 +89,29 @@ pub proof fn stays_sealable(earlier: [List<Edit>], later: [List<Edit>], cut: [Si
   require is_sealable(earlier, cut), extends(later, earlier)
   claim is_sealable(later, cut)
 }
+
+proof fn entries_in_both(a: [Edit], b: [Edit]) {
+  decreases b.size
+  claim entries_in(a + b) == entries_in(a) + entries_in(b)
+
+  if b.size > 0 { entries_in_both(a, b[..b.size - 1]) }
+}
+
+spec fn start_of(log: [Edit], count: Size) -> [Edit] { log[..min(count, log.size)] }
+
+proof fn same_entries_included(a: [List<Edit>], b: [List<Edit>], a_cut: [Size], b_cut: [Size]) {
+  require b.size == a.size, a_cut.size == a.size, b_cut.size == a.size
+  require every author in 0..a.size {
+    entries_in(start_of(a[author], a_cut[author])) == entries_in(start_of(b[author], b_cut[author]))
+  }
+
+  decreases a.size
+  claim entries_in(included(a, a_cut)) == entries_in(included(b, b_cut))
+
+  if a.size > 0 {
+    last = a.size - 1
+    same_entries_included(a[..last], b[..last], a_cut[..last], b_cut[..last])
+    entries_in_both(included(a[..last], a_cut[..last]), start_of(a[last], a_cut[last]))
+    entries_in_both(included(b[..last], b_cut[..last]), start_of(b[last], b_cut[last]))
+  }
+}
