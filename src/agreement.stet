@@ -1,5 +1,6 @@
 // The rules that span tablets and crashes. They follow from the claims on a Venue, so they hold
 // after any steps, on any network. `earlier` and `later` may be the same moment.
+import ./cuts { is_sealable }
 import ./edits { Edit, TabletId, head }
 import ./journal { Record, can_follow, can_replay, is_held, logs_in, seals_in }
 import ./ledger { Ledger, Seal, agree, holds }
@@ -95,6 +96,25 @@ pub proof fn one_set_of_cards_for_each_name(
 
   one_ranking_for_each_name(earlier, later, one, other, a, b, name)
   edits_agree(earlier, later, one, other, a, b)
+}
+
+// `held` can certify the cut, and `signer` is what the judge's own tablet held as it made their
+// latest signature in it. Their certified scores are those it showed, with no blank or conflict.
+pub proof fn certified_scores_are_as_signed(
+  earlier: Venue,
+  later: Venue,
+  judge: TabletId,
+  signer: Ledger,
+  held: Ledger,
+  cut: [Size],
+) {
+  require comes_after(later, earlier), runs_on(signer, earlier, judge), runs_on(held, later, head)
+  require is_sealable(held.logs, cut), every card in held.cards_at(cut) { card.is_signed() }
+  require held.cards_at(cut)[judge].signature is some(latest) and latest.seen == signer.vector()
+  claim ledger.is_as_signed(held.ranking_at(cut), signer.ranking_at(signer.vector()), judge)
+
+  edits_agree(earlier, later, judge, head, signer, held)
+  ledger.signed_card_is_as_signed(held, cut, judge, signer)
 }
 
 // Any two tablets that hold a cut's edits have the same winners, losers and places at that cut.

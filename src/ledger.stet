@@ -6,7 +6,7 @@ import ./conflicts { stands }
 import ./cuts { included, is_sealable }
 import ./edits { Edit, Entry, Signature, TabletId, Vector, entries_in }
 import ./journal { Record, can_follow, can_replay, is_held, logs_in, seals_in }
-import ./ranking { Ranking }
+import ./ranking { Ranking, Row }
 
 // Each tablet's edits, in the order that it made them.
 pub type Logs = List<List<Edit>>
@@ -182,6 +182,49 @@ pub proof fn cut_fixes_what_counts(held: Ledger, cut: [Size], change: Edit) {
   require cut.size == held.logs.size
   claim included(held.logs, cut).has(change)
     == (change.is_within(cut) and held.logs[change.author()].has(change))
+}
+
+// `signer` is the ledger that the judge's latest signature in the cut was made from.
+pub proof fn signed_card_is_as_signed(held: Ledger, cut: [Size], judge: TabletId, signer: Ledger) {
+  require is_sealable(held.logs, cut), judge < held.logs.size
+  require agree(held.logs, signer.logs), held.entrant_count == signer.entrant_count
+  require held.cards_at(cut)[judge].is_signed()
+  require held.cards_at(cut)[judge].signature is some(latest) and latest.seen == signer.vector()
+  claim is_as_signed(held.ranking_at(cut), signer.ranking_at(signer.vector()), judge)
+
+  signature = held.cards_at(cut)[judge].signature else return
+  prove included(held.logs, cut).has(:signature(signature))
+  prove every author in 0..cut.size { signature.seen[author] <= cut[author] }
+  prove every author in 0..cut.size {
+    every position in signature.seen[author]..cut[author] {
+      not is_on_card(held.logs[author][position], judge)
+    }
+  } by {
+    cut_fixes_what_counts(held, cut, held.logs[author][position])
+  }
+
+  same_edits_included(held.logs, signer.logs, signature.seen)
+  prove every entrant in 0..held.entrant_count {
+    ranking.edits_to(entries_in(included(held.logs, cut)), entrant, judge)
+      == ranking.edits_to(entries_in(included(signer.logs, signature.seen)), entrant, judge)
+  } by {
+    same_card_included(held.logs, signature.seen, cut, entrant, judge)
+  }
+
+  signed_card_has_no_flaw(held, cut, judge)
+}
+
+// The judge's column of `certified` has no blank and no conflict, and is the same as in `shown`.
+pub spec fn is_as_signed(certified: [Row], shown: [Row], judge: TabletId) -> Bool {
+  every row in certified {
+    row.tally.scores.get(judge) is some(some(score))
+      and score.losers.is_empty()
+      and every was in shown {
+        if was.tally.entrant == row.tally.entrant {
+          was.tally.scores.get(judge) == row.tally.scores.get(judge)
+        }
+      }
+  }
 }
 
 // The last `require` is what `Tablet.sign` and `add_edit` are claimed to do with a signature.

@@ -115,3 +115,58 @@ proof fn same_entries_included(a: [List<Edit>], b: [List<Edit>], a_cut: [Size], 
     entries_in_both(included(b[..last], b_cut[..last]), start_of(b[last], b_cut[last]))
   }
 }
+
+spec fn is_on_card(change: Edit, judge: Int) -> Bool {
+  change is :entry(entry) and entry.judge == judge
+}
+
+proof fn same_card_in_log(log: [Edit], start: Int, end: Int, entrant: Int, judge: Int) {
+  require 0 <= start <= end <= log.size
+  require every position in start..end { not is_on_card(log[position], judge) }
+  decreases end
+  claim ranking.edits_to(entries_in(log[..end]), entrant, judge)
+    == ranking.edits_to(entries_in(log[..start]), entrant, judge)
+
+  if start < end { same_card_in_log(log, start, end - 1, entrant, judge) }
+}
+
+// Two cuts have the same edits to a score if no edit between them is on that judge's card.
+proof fn same_card_included(
+  logs: [List<Edit>],
+  seen: [Size],
+  cut: [Size],
+  entrant: Int,
+  judge: Int,
+) {
+  require seen.size == logs.size, cut.size == logs.size
+  require every author in 0..logs.size {
+    seen[author] <= cut[author] <= logs[author].size
+      and every position in seen[author]..cut[author] {
+        not is_on_card(logs[author][position], judge)
+      }
+  }
+
+  decreases logs.size
+  claim ranking.edits_to(entries_in(included(logs, cut)), entrant, judge)
+    == ranking.edits_to(entries_in(included(logs, seen)), entrant, judge)
+
+  if logs.size > 0 {
+    last = logs.size - 1
+    same_card_included(logs[..last], seen[..last], cut[..last], entrant, judge)
+    same_card_in_log(logs[last], seen[last], cut[last], entrant, judge)
+    entries_in_both(included(logs[..last], seen[..last]), logs[last][..seen[last]])
+    entries_in_both(included(logs[..last], cut[..last]), logs[last][..cut[last]])
+  }
+}
+
+proof fn signed_card_has_no_flaw(held: Ledger, cut: [Size], judge: TabletId) {
+  require cut.size == held.logs.size, judge < held.logs.size, held.cards_at(cut)[judge].is_signed()
+  claim every entrant in 0..held.entrant_count {
+    conflicts.resolve(ranking.edits_to(entries_in(included(held.logs, cut)), entrant, judge))
+        is some(score)
+      and score.losers.is_empty()
+  } by {
+    flaws = held.cards_at(cut)[judge].flaws
+    prove not flaws.blanks.has(entrant) and not flaws.conflicts.has(entrant)
+  }
+}
