@@ -2,17 +2,19 @@
 
 Simulated judging tablets that sync offline score edits by version vector, and seal rankings at a
 named cut that later edits can never change. They run over a network that loses, delays and repeats
-messages, and they crash and restart from what they've saved.
+messages, and they crash and restart from what they've saved. Judges can sign their cards, so that
+the head judge can certify a result that each of them has seen.
 
     stet build                                   # writes tmp/main
     tmp/main play examples/final.txt             # follows a script
     tmp/main random --runs 100                   # plays made-up contests, and audits them
+    tmp/main random --signing                    # adds signing and certifying
     tmp/main random --quick --steps 100000       # plays a long one, with a lighter audit
     tmp/main random --seed 7 --script | tmp/main play - --seed 7    # shows one of them in full
 
 The same script and `--seed` always give the same output. The exit code is 1 if a random run's
 audit finds an edit or a seal that differs, is lost or never arrives. It's 2 if the arguments or the
-script can't be read. A refused seal is ordinary output.
+script can't be read. A refused seal or signature is ordinary output.
 These lines are from [examples/final.out](examples/final.out), where `bo#2` is bo's second edit:
 
     hana refuses to seal final: it lacks bo#1 to bo#2
@@ -38,8 +40,11 @@ A mark that changes the text's direction is refused anywhere before a comment's 
 | Step | What it does |
 |-|-|
 | `score TABLET ENTRANT POINTS [for JUDGE]` | Sets the tablet's own judge's score, or another's |
+| `sign TABLET` | Signs its own judge's card, as that tablet holds it |
 | `seal TABLET NAME [TABLET=COUNT...]` | Seals that cut, where a tablet that's left out counts 0. With no counts, the cut is all that the tablet holds |
+| `certify TABLET NAME [TABLET=COUNT...]` | Does what `seal` does, but only if every card is signed in the cut |
 | `show TABLET [SEAL]` | Prints a sealed ranking, or the current standings |
+| `cards TABLET [SEAL]` | Says how each judge's card stands in a seal's cut, or in all that the tablet holds |
 | `log TABLET` | Lists the edits and seals that it holds |
 | `network [loss=PERCENT] [repeat=PERCENT] [delay=TICKS]` | Sets how bad the network is. `delay` is the longest, and the defaults are 0, 0 and 1 |
 | `split TABLET...` | Leaves these tablets in contact only with each other |
@@ -70,9 +75,21 @@ lack their scores. Contact goes by `split` and `join` alone, even if the head ju
 - **Seals.** Only the head judge's tablet seals, and only once for each name. A seal travels as a
   name and a cut. Each tablet takes it once it has the cut's edits and the earlier seals, and works
   out the ranking itself.
+- **Signing.** A judge's card is their scores for all the entrants, whoever entered them. It can't
+  be signed with a blank or a conflict. A signature is an edit that sets no score and replaces
+  nothing, and it's numbered, saved and synced like any other. A signed card can still be edited.
+- **Certifying.** A card is signed in a cut if its judge's latest signature there had seen every
+  edit to it there, even one that lost, was replaced or gave the same points. `certify` makes an
+  ordinary seal, but refuses unless every card is signed. Plain `seal` needs no signatures.
 
-src/tablet.stet is the node, which is built on ledger, journal, cuts, ranking and conflicts. The
-simulation is in src/network.stet and src/venue.stet, and src/agreement.stet has the proofs that
+For example:
+
+    hana refuses to seal final: not every card is signed
+      bo must sign again: bo#3 doesn't cover hana#5, bo#4; conflict over Ada
+      cy has not signed; no score for Ada, Ben
+
+src/tablet.stet is the node, which is built on ledger, journal, cuts, cards, ranking and conflicts.
+The simulation is in src/network.stet and src/venue.stet, and src/agreement.stet has the proofs that
 span tablets and crashes.
 
 ## The audit
@@ -87,8 +104,15 @@ each look, and rereads the old records less often: every tenth look for 3,000. *
 miss a change to an old edit or a sealed ranking that's undone before the next full reading,** even
 if it's a restart that undoes it. A change that lasts may be reported some steps late.
 
+With `random --signing`, once a round is sealed the judges finish and sign their cards, and the head
+judge tries to certify, amid the same faults. After the closing sync she tries once more, every judge
+finishes and signs, and she certifies `final`. Those last steps are beyond `--steps`, and come before
+the closing audit. Signatures are audited like other edits.
+
 ## Limits
 
+- **`certify` can't know of a correction that hasn't arrived.** If a signed score has been changed on
+  a tablet that the head judge's hasn't heard from since, she can certify the old one, for good.
 - A change of case, or a look-alike letter from another alphabet, makes another name. So `final`,
   `Final` and `final` with a Cyrillic `а` can each be sealed.
 - A tablet asks again without waiting for a reply, so a very slow network carries many copies of a
@@ -97,8 +121,8 @@ if it's a restart that undoes it. A change that lasts may be reported some steps
 
 ## What's proved
 
-These hold for any number of tablets, after any series of scores, seals, splits, crashes and
-restarts, whichever messages are lost, delayed or repeated. The numbers are the rules in NOTES.md.
+These hold for any number of tablets, after any series of scores, signatures, seals, splits, crashes
+and restarts, whichever messages are lost, delayed or repeated. The numbers are the rules in NOTES.md.
 
 - **A sealed ranking never changes (1).** Once a tablet holds it, it holds the same one whenever
   it's running, whatever arrives and however often it crashes, even partway through a save.
@@ -114,7 +138,7 @@ restarts, whichever messages are lost, delayed or repeated. The numbers are the 
 - **Conflicts (5).** A score has a winner exactly when the cut has an edit to it. Of the edits
   that nothing in the cut replaced, the first in the order above wins, and each other is kept once
   as a loser. Tablets that hold a cut's edits agree on all this, even if it isn't sealed.
-- **Nothing confirmed is lost (6).** A score or a seal is saved before it's confirmed or sent. A
+- **Nothing confirmed is lost (6).** An edit or a seal is saved before it's confirmed or sent. A
   running tablet holds exactly what it has saved, each edit and seal once, so a restart gives the
   same ledger back. Replaying a journal never panics.
 - **Each reply brings a tablet closer (6).** While it's running, a tablet asks each peer in turn, and
@@ -123,8 +147,20 @@ restarts, whichever messages are lost, delayed or repeated. The numbers are the 
 - **In sync (8).** When a wait for `sync` ends in sync, every running tablet that's in contact with
   the head judge's holds exactly the edits and seals that hers does, if hers is running. That `sync`
   prints that verdict, and names all the other tablets, is only tested.
-- `show` takes its cut and its ranking from the seal that was asked for, and the program exits with
-  1 exactly when a random run has reported a breach.
+- **Signing.** A tablet signs exactly when its judge's column of its standings has no blank and no
+  conflict. A refusal gives just those entrants, and changes nothing.
+- **Cards.** A card has its judge's latest signature in the cut, every edit to it there that the
+  signature hadn't seen, and no others. Its blanks and conflicts are the ranking's.
+- **Certifying (9).** A tablet certifies exactly when it would seal and every card is signed, with
+  no blank and no conflict. That's checked on every call. Each certified score is the one that its
+  judge's own tablet showed at their latest signature in the cut. A refusal for signatures comes
+  only where `seal` would go ahead, gives just the cards that aren't signed, and changes nothing.
+- **A seal's cards never change (10).** Any two tablets that hold a seal of one name, at any two
+  times, have the same cards for it.
+- **Signing changes no ranking (11).** Making or taking a signature leaves a tablet's standings, and
+  its ranking at every cut, as they were.
+- `show` takes its cut and its ranking from the seal that was asked for, and `cards` its cards. The
+  program exits with 1 exactly when a random run has reported a breach.
 - Without `--quick`, a random run never uses the lighter audit. With or without it, a run passes only
   if the full audit passes for every tablet at the end. That the option reaches the run, that the
   audit is given each tablet's own records, and what it notices in them, are only tested.
@@ -145,11 +181,16 @@ restarts, whichever messages are lost, delayed or repeated. The numbers are the 
   simulation delivers their messages, that one reply is enough, or what being in sync means for
   tablets that are cut off from the head judge's, or while hers is down.
 - All that's printed, including that every gap, conflict and losing value appears, and that a seal
-  is printed the same on every tablet after every step.
+  and its cards are printed the same on every tablet after every step.
+- The order of a card's uncovered edits, blanks and conflicts.
+- That a card whose signature covers all its edits never has a blank or a conflict, so that
+  `certify` is never refused for those alone.
+- That `random --signing` has results both certified and refused, and that `sign`, `cards` and
+  `certify` take not much longer than `show` with ten judges, 1,000 entrants and 50,000 edits.
 - That a name is recognized however its accents are typed, and with invisible characters in it.
 - That no word of a script is ignored unless it's in a comment (7).
-- Reading scripts and options, passing each step on to the right tablet, and how often the network
-  loses, delays and repeats.
+- Reading scripts and options, passing each step on to the right tablet, asking it to certify and not
+  just to seal, and how often the network loses, delays and repeats.
 - That `random` audits a tablet after each step, that `--quick` plays the same contests, and that the
   audit notices each kind of breach, in however old a record. The tablets never break a rule, so
   those tests plant one. The audit compares tablets with each other and with their past, so it can't
