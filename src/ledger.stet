@@ -117,11 +117,27 @@ pub fn Ledger.seal_named(self, name: Str) -> read Seal? {
   @seals.first_where(seal => seal.name == name)
 }
 
+// This reads the logs directly, since listing the cut's edits first slows the audit by a tenth.
 fn Ledger.entries_at(self, cut: [Size]) -> List<Entry> {
   require cut.size == @logs.size
   claim result == entries_in(included(@logs, cut))
 
-  edits.without_signatures(cuts.edits_within(@logs, cut))
+  var entries = List<Entry>()
+  for author, log in @logs {
+    invariant entries == entries_in(included(@logs[..author], cut[..author]))
+
+    spec earlier = entries
+    counted = log.first_items(cut[author])
+    for at, change in counted {
+      invariant entries == earlier + entries_in(counted[..at])
+
+      if change is :entry(entry) { entries.push(entry) }
+    }
+
+    proof entries_in_both(included(@logs[..author], cut[..author]), counted)
+  }
+
+  entries
 }
 
 pub fn Ledger.ranking_at(self, cut: [Size]) -> Ranking {
