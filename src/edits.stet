@@ -18,13 +18,17 @@ pub data Entry { author: TabletId, seen: Vector, judge: TabletId, entrant: Entra
 // Signs its author's own card, as it stood at `seen`.
 pub data Signature { author: TabletId, seen: Vector } where author < seen.size
 
-// Both kinds are numbered, saved and synced alike. Only entries reach a ranking.
-pub type Edit = entry(Entry) | signature(Signature)
+// Takes `entrant` out of the contest. It names no author, since only the head judge can make one.
+pub data Withdrawal { seen: Vector, entrant: EntrantId } where head < seen.size
+
+// All kinds are numbered, saved and synced alike. Only entries set scores.
+pub type Edit = entry(Entry) | signature(Signature) | withdrawal(Withdrawal)
 
 pub fn Edit.author(self) -> TabletId {
   match self {
     :entry(entry) => entry.author
     :signature(signature) => signature.author
+    :withdrawal(_) => head
   }
 }
 
@@ -32,6 +36,7 @@ pub fn Edit.seen(self) -> [Size] {
   match self {
     :entry(entry) => entry.seen
     :signature(signature) => signature.seen
+    :withdrawal(withdrawal) => withdrawal.seen
   }
 }
 

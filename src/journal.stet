@@ -53,6 +53,7 @@ pub spec fn can_follow(
       and (every author, count in change.seen() { count <= logs[author].size })
       and change.position() == logs[change.author()].size
       and not (change is :entry(entry) and entry.entrant >= entrant_count)
+      and not (change is :withdrawal(withdrawal) and withdrawal.entrant >= entrant_count)
     :sealed(seal) => seal.position == seals.size
       and is_sealable(logs, seal.cut)
       and every held in seals { held.name != seal.name }

@@ -4,7 +4,7 @@ part proofs/ledger
 import ./cards { Card, Flaws }
 import ./conflicts { stands }
 import ./cuts { included, is_sealable }
-import ./edits { Edit, Entry, Signature, TabletId, Vector, entries_in }
+import ./edits { Edit, EntrantId, Entry, Signature, TabletId, Vector, Withdrawal, entries_in, head }
 import ./journal { Record, can_follow, can_replay, is_held, logs_in, seals_in }
 import ./ranking { Ranking, Row }
 
@@ -79,7 +79,8 @@ pub fn Ledger.add_edit(edit self, change: Edit) -> Bool {
   claim result
     == (holds(old @logs, change.seen())
       and change.position() == (old @logs)[change.author()].size
-      and not (change is :entry(entry) and entry.entrant >= @entrant_count))
+      and not (change is :entry(entry) and entry.entrant >= @entrant_count)
+      and not (change is :withdrawal(withdrawal) and withdrawal.entrant >= @entrant_count))
   claim if result {
     @logs == (old @logs).with_item_at(change.author(), (old @logs)[change.author()] + [change])
   } else {
@@ -90,6 +91,7 @@ pub fn Ledger.add_edit(edit self, change: Edit) -> Bool {
 
   if not holds(@logs, change.seen()) { return false }
   if change is :entry(entry) and entry.entrant >= @entrant_count { return false }
+  if change is :withdrawal(withdrawal) and withdrawal.entrant >= @entrant_count { return false }
   if change.position() != @logs[change.author()].size { return false }
   @logs[change.author()].push(change)
   @added = proof_only(@added + [:edited(change)])
@@ -115,6 +117,14 @@ pub fn Ledger.add_seal(edit self, seal: Seal) -> Bool {
 
 pub fn Ledger.seal_named(self, name: Str) -> read Seal? {
   @seals.first_where(seal => seal.name == name)
+}
+
+pub fn Ledger.withdrawal_of(self, entrant: EntrantId) -> Withdrawal? {
+  for change in @logs[head] {
+    if change is :withdrawal(withdrawal) and withdrawal.entrant == entrant { return withdrawal }
+  }
+
+  none
 }
 
 // This reads the logs directly, since listing the cut's edits first slows the audit by a tenth.

@@ -28,6 +28,8 @@ test "an edit from a different contest isn't added" {
     entrant: 1,
     points: 5,
   }))
+
+  expect not ledger.add_edit(:withdrawal(Withdrawal { seen: [0, 0], entrant: 1 }))
 }
 
 type Three = Size where it < 3

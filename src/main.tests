@@ -761,3 +761,41 @@ test "certify and cards share seal's names, however they're typed" with scenario
     ],
   )
 }
+
+test "a withdrawal is synced and logged, and a refused one saves nothing" with scenarios {
+  expect_script(
+    [
+      "judges hana bo",
+      "entrants Ada Zo\u{e9}",
+      "withdraw hana Zoe\u{301}",
+      "wait 20",
+      "crash hana saving 0",
+      "crash bo saving 0",
+      "withdraw hana Zo\u{e9}",
+      "withdraw bo Zo\u{e9}",
+      "withdraw bo Ada",
+      "log bo",
+      "withdraw hana Ada",
+      "crash bo",
+      "withdraw bo Ada",
+    ],
+    [
+      "hana#1 withdraws Zo\u{e9}, having seen hana=0 bo=0",
+      "hana refuses to withdraw Zo\u{e9}: already withdrawn by hana#1",
+      "bo refuses to withdraw Zo\u{e9}: only hana, the head judge, can withdraw an entrant",
+      "bo refuses to withdraw Ada: only hana, the head judge, can withdraw an entrant",
+      "bo holds 1 edit and 0 seals",
+      "  hana#1 withdraws Zo\u{e9}, having seen hana=0 bo=0",
+      "hana crashes before confirming the withdrawal",
+      "bo is down",
+    ],
+  )
+}
+
+test "withdrawing an unknown entrant is a mistake, and nothing is played" with scenarios {
+  input = "judges hana\nentrants Ada\nscore hana Ada 5\nwithdraw hana Zoe\n"
+  with_tool(() => {
+    expect run_command("play -", input: input)
+      == CommandResult { exit_code: 2, stderr: "tablets: line 4: Zoe isn't an entrant\n" }
+  })
+}

@@ -239,6 +239,7 @@ fn Model.seal(edit self, edit venue: Venue, name: Str, edit rng: random.Rng) {
     :crashed => expect is_allowed
     :down => {}
     :flawed(_) => panic("only a signature is refused for its flaws")
+    :withdrawal_refused(..) => panic("a seal isn't a withdrawal")
     :refused(:incomplete(gaps)) => {
       var named_absent = Set<Id>(), named_outside = Set<Id>()
       for gap in gaps {

@@ -29,6 +29,10 @@ pub fn Contest.perform(edit self, step: Step) -> List<Text> {
       outcome = @venue.sign(on)
       return [@outcome_text(on, "the signature", outcome)]
     }
+    :withdraw(on, entrant) => {
+      outcome = @venue.withdraw(on, entrant)
+      return [@outcome_text(on, "the withdrawal", outcome)]
+    }
     :seal(on, name, cut) | :certify(on, name, cut) => {
       running = @venue.devices[on].tablet else return [@down_text(on)]
       certifies = step is :certify(..)
@@ -107,6 +111,9 @@ fn Contest.outcome_text(self, on: TabletId, subject: Str, outcome: Outcome) -> T
       "{tablet} seals {seal.name} at {report.vector_text(@roster, seal.cut)}"
     :refused(why) => "{tablet} refuses to seal {subject}: {report.refusal_text(@roster, why)}"
     :flawed(flaws) => "{tablet} refuses to sign: {report.flaws_text(@roster, flaws)}"
+    :withdrawal_refused(entrant, why) =>
+      "{tablet} refuses to withdraw {@roster.entrants[entrant]}: "
+        + report.withdrawal_refusal_text(@roster, why)
     :down => @down_text(on)
     :crashed => "{tablet} crashes before confirming {subject}"
   }

@@ -7,7 +7,7 @@ import ./cuts { Gap, Span }
 import ./edits { Edit, EntrantId, Entry, head }
 import ./ranking { Ranking }
 import ./script { Roster }
-import ./tablet { Refusal }
+import ./tablet { Refusal, WithdrawalRefusal }
 
 pub fn vector_text(roster: Roster, vector: [Size]) -> Text {
   List.filled_by(vector.size, id => "{roster.judges[id]}={vector[id]}").join(" ")
@@ -25,6 +25,7 @@ pub fn edit_text(roster: Roster, change: Edit) -> Text {
   action = match change {
     :entry(entry) => "sets {score_name(roster, entry)} to {entry.points}"
     :signature(signature) => "signs {roster.judges[signature.author]}'s card"
+    :withdrawal(withdrawal) => "withdraws {roster.entrants[withdrawal.entrant]}"
   }
 
   "{edit_name(roster, change)} {action}, having seen {vector_text(roster, change.seen())}"
@@ -50,6 +51,13 @@ pub fn refusal_text(roster: Roster, refusal: Refusal) -> Text {
     :name_taken(cut) => "it's already sealed at {vector_text(roster, cut)}"
     :incomplete(gaps) => gaps.map(gap => gap_text(roster, gap)).join("; ")
     :unsigned(_) => "not every card is signed"
+  }
+}
+
+pub fn withdrawal_refusal_text(roster: Roster, refusal: WithdrawalRefusal) -> Text {
+  match refusal {
+    :not_head => "only {roster.judges[head]}, the head judge, can withdraw an entrant"
+    :already_withdrawn(held) => "already withdrawn by {edit_name(roster, :withdrawal(held))}"
   }
 }
 

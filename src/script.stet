@@ -9,6 +9,7 @@ pub data Roster { judges: List<Text>, entrants: List<Text> }
 pub type Step =
   | score(on: TabletId, judge: TabletId, entrant: EntrantId, points: Int)
   | sign(TabletId)
+  | withdraw(on: TabletId, entrant: EntrantId)
   | seal(on: TabletId, name: Text, cut: Vector?)  // With no cut, it's all that the tablet holds.
   | certify(on: TabletId, name: Text, cut: Vector?)
   | show(on: TabletId, seal: Text?)
@@ -33,6 +34,7 @@ const default_sync_ticks = 10_000
 table Keyword | usage: Str {
   score       | "score TABLET ENTRANT POINTS [for JUDGE]"
   sign        | "sign TABLET"
+  withdraw    | "withdraw TABLET ENTRANT"
   seal        | "seal TABLET NAME [TABLET=COUNT...]"
   certify     | "certify TABLET NAME [TABLET=COUNT...]"
   show        | "show TABLET [SEAL]"
@@ -157,6 +159,7 @@ pub fn Roster.parse_step(self, words: [Str]) -> Step {
     (:score, [on, entrant, points, "for", judge]) =>
       :score(@judge(on), @judge(judge), @entrant(entrant), parse_number(points))
     (:sign, [on]) => :sign(@judge(on))
+    (:withdraw, [on, entrant]) => :withdraw(@judge(on), @entrant(entrant))
     (:seal, [on, name]) => :seal(@judge(on), parse_seal_name(name), none)
     (:seal, [on, name, ..]) => :seal(@judge(on), parse_seal_name(name), @parse_cut(words[3..]))
     (:certify, [on, name]) => :certify(@judge(on), parse_seal_name(name), none)

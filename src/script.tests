@@ -21,6 +21,7 @@ test step_of {
   "score bo Ben -3"         => :score(1, 1, 1, -3)
   "score bo Ada 8 for cy"   => :score(1, 2, 0, 8)
   "sign cy"                 => :sign(2)
+  "withdraw cy Ben"         => :withdraw(2, 1)
   "seal hana final"         => :seal(0, "final", none)
   "seal hana a cy=2 hana=1" => :seal(0, "a", [1, 0, 2])
   "seal hana a#2 bo=1 # b"  => :seal(0, "a#2", [0, 1, 0])
@@ -58,6 +59,8 @@ test mistake_in {
   header + "split"                 => "4: expected split TABLET..."
   header + "score di Ada 1"        => "4: di isn't a judge"
   header + "score bo Al 1"         => "4: Al isn't an entrant"
+  header + "withdraw bo Al"        => "4: Al isn't an entrant"
+  header + "withdraw hana Ada Ben" => "4: expected withdraw TABLET ENTRANT"
   header + "score bo Ada 8.5"      => "4: '8.5' isn't a whole number of up to 64 bits"
   header + "seal hana bo=1"        => "4: expected the seal's name before bo=1"
   header + "certify hana bo=1"     => "4: expected the seal's name before bo=1"
@@ -147,6 +150,7 @@ const every_form: List<Text> = [
   "score bo Ada 1",
   "score bo Ada 1 for cy",
   "sign bo",
+  "withdraw hana Ben",
   "seal hana final",
   "seal hana final hana=1 bo=2",
   "certify hana final",

@@ -2,7 +2,7 @@
 // returns what to save and what to send.
 import ./cards { Card }
 import ./cuts { Gap, is_sealable }
-import ./edits { EntrantId, Entry, Signature, TabletId, Vector, head }
+import ./edits { EntrantId, Entry, Signature, TabletId, Vector, Withdrawal, head }
 import ./journal { Record, can_follow, can_replay }
 import ./ledger { Ledger, Seal }
 
@@ -36,6 +36,8 @@ pub spec fn sends_only(effects: Effects, records: [Record]) -> Bool {
 }
 
 pub type Refusal = not_head | name_taken(cut: Vector) | incomplete(List<Gap>) | unsigned(List<Card>)
+
+pub type WithdrawalRefusal = not_head | already_withdrawn(Withdrawal)
 
 pub type Tablet { pub readonly id: TabletId, pub readonly ledger: Ledger, last_asked: TabletId }
   claim @id < @ledger.logs.size
@@ -104,6 +106,14 @@ pub fn Tablet.sign(edit self) -> Effects {
   flaws = @ledger.flaws_of(@id)
   if not flaws.is_empty() { fail flaws }
   @publish(:edited(:signature(Signature { author: @id, seen: @ledger.vector() })))
+}
+
+pub fn Tablet.withdraw(edit self, entrant: EntrantId) -> Effects {
+  require entrant < @ledger.entrant_count
+
+  if @id != head { fail WithdrawalRefusal.not_head }
+  if @ledger.withdrawal_of(entrant) is some(held) { fail WithdrawalRefusal.already_withdrawn(held) }
+  @publish(:edited(:withdrawal(Withdrawal { seen: @ledger.vector(), entrant })))
 }
 
 // To certify is to seal with one more check: that every card is signed in the cut.

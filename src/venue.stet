@@ -3,7 +3,7 @@ import ./cards { Flaws }
 import ./edits { EntrantId, TabletId, head }
 import ./journal { Record, can_replay, maker }
 import ./network { Conditions, Network }
-import ./tablet { Effects, Refusal, Tablet, records_in, sends_only }
+import ./tablet { Effects, Refusal, Tablet, WithdrawalRefusal, records_in, sends_only }
 
 // One physical tablet. Only `journal` survives a crash.
 pub data Device {
@@ -14,7 +14,13 @@ pub data Device {
 }
 
 // What the judge at a tablet sees. After `crashed`, the record may or may not have been saved.
-pub type Outcome = confirmed(Record) | refused(Refusal) | flawed(Flaws) | down | crashed
+pub type Outcome =
+  | confirmed(Record)
+  | refused(Refusal)
+  | flawed(Flaws)
+  | withdrawal_refused(EntrantId, WithdrawalRefusal)
+  | down
+  | crashed
 
 pub type Venue {
   pub readonly network: Network,
@@ -121,12 +127,22 @@ pub fn Venue.sign(edit self, id: TabletId) -> Outcome {
   claim if result is :flawed(_) { Tablet.sign failed _ and identical(self, old self) }
   claim (result is :down) == ((old @devices)[id].tablet is none)
   claim if result is :crashed { (old @devices)[id].crashes_after is not none }
-  claim result is not :refused(_)
+  claim result is not :refused(_) and result is not :withdrawal_refused(..)
 
   var running = @devices[id].tablet.take() else return :down
   effects = running.sign() catch flaws {
     @devices[id].tablet = running
     return :flawed(flaws)
+  }
+
+  @confirm(running, effects)
+}
+
+pub fn Venue.withdraw(edit self, id: TabletId, entrant: EntrantId) -> Outcome {
+  var running = @devices[id].tablet.take() else return :down
+  effects = running.withdraw(entrant) catch refusal {
+    @devices[id].tablet = running
+    return :withdrawal_refused(entrant, refusal)
   }
 
   @confirm(running, effects)
@@ -156,7 +172,7 @@ pub fn Venue.seal(
   claim if result is :refused(_) { Tablet.seal failed _ and identical(self, old self) }
   claim (result is :down) == ((old @devices)[id].tablet is none)
   claim if result is :crashed { (old @devices)[id].crashes_after is not none }
-  claim result is not :flawed(_)
+  claim result is not :flawed(_) and result is not :withdrawal_refused(..)
 
   var running = @devices[id].tablet.take() else return :down
   effects = running.seal(name, cut, certifies) catch refusal {
