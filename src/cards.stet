@@ -82,7 +82,7 @@ pub fn cards_in(counted: [Edit], judge_count: Size, entrant_count: Size) -> List
   claim every judge, card in result {
     card.judge == judge
       and card.signature == latest_signature(judge, counted)
-      and card.flaws == flaws_of(judge, edits.without_signatures(counted), entrant_count)
+      and card.flaws == flaws_of(judge, edits.only_entries(counted), entrant_count)
   }
 
   // Every edit to the card that its signature hadn't seen is uncovered, and no other.
@@ -96,7 +96,7 @@ pub fn cards_in(counted: [Edit], judge_count: Size, entrant_count: Size) -> List
     }
   }
 
-  entries = edits.without_signatures(counted)
+  entries = edits.only_entries(counted)
   List.filled_by(judge_count, judge => {
     signature = latest_signature(judge, counted)
     uncovered = entries.filter(

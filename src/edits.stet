@@ -59,7 +59,7 @@ pub spec fn entries_in(changes: [Edit]) -> [Entry] {
   if last is :entry(entry) { earlier + [entry] } else { earlier }
 }
 
-pub fn without_signatures(take changes: List<Edit>) -> List<Entry> {
+pub fn only_entries(take changes: List<Edit>) -> List<Entry> {
   claim result == entries_in(changes)
 
   var entries = List<Entry>()
@@ -68,4 +68,27 @@ pub fn without_signatures(take changes: List<Edit>) -> List<Entry> {
   }
 
   entries
+}
+
+pub spec fn withdrawn_in(changes: [Edit]) -> [EntrantId] {
+  claim every entrant: EntrantId {
+    result.has(entrant) == any change in changes {
+      change is :withdrawal(withdrawal) and withdrawal.entrant == entrant
+    }
+  }
+
+  last = changes.last() else return []
+  earlier = withdrawn_in(changes[..changes.size - 1])
+  if last is :withdrawal(withdrawal) { earlier + [withdrawal.entrant] } else { earlier }
+}
+
+pub fn withdrawn_by(changes: [Edit]) -> List<EntrantId> {
+  claim result == withdrawn_in(changes)
+
+  var withdrawn = List<EntrantId>()
+  for change in changes {
+    if change is :withdrawal(withdrawal) { withdrawn.push(withdrawal.entrant) }
+  }
+
+  withdrawn
 }

@@ -4,9 +4,11 @@ part proofs/ledger
 import ./cards { Card, Flaws }
 import ./conflicts { stands }
 import ./cuts { included, is_sealable }
-import ./edits { Edit, EntrantId, Entry, Signature, TabletId, Vector, Withdrawal, entries_in, head }
+import ./edits {
+  Edit, EntrantId, Entry, Signature, TabletId, Vector, Withdrawal, entries_in, head, withdrawn_in,
+}
 import ./journal { Record, can_follow, can_replay, is_held, logs_in, seals_in }
-import ./ranking { Ranking, Row }
+import ./ranking { Ranking }
 
 // Each tablet's edits, in the order that it made them.
 pub type Logs = List<List<Edit>>
@@ -150,27 +152,36 @@ fn Ledger.entries_at(self, cut: [Size]) -> List<Entry> {
   entries
 }
 
+fn Ledger.withdrawn_at(self, cut: [Size]) -> List<EntrantId> {
+  require cut.size == @logs.size
+  claim result == withdrawn_in(included(@logs, cut))
+
+  edits.withdrawn_by(@logs[head].first_items(cut[head]))
+}
+
 pub fn Ledger.ranking_at(self, cut: [Size]) -> Ranking {
   require cut.size == @logs.size
-  claim result == ranking.rank(entries_in(included(@logs, cut)), @logs.size, @entrant_count)
+  spec counted = included(@logs, cut)
+  claim result
+    == ranking.rank(entries_in(counted), @logs.size, @entrant_count, withdrawn_in(counted))
 
   // A score has a winner exactly when the cut has an edit to it.
-  claim every row in result {
+  claim every row in result.rows {
     every judge, score in row.tally.scores {
-      (score is none)
-        == ranking.edits_to(entries_in(included(@logs, cut)), row.tally.entrant, judge).is_empty()
+      (score is none) == ranking.edits_to(entries_in(counted), row.tally.entrant, judge).is_empty()
     }
   }
 
   proof each_score_has_an_edit_that_stands(self, cut)
-  ranking.rank(@entries_at(cut), @logs.size, @entrant_count)
+  ranking.rank(@entries_at(cut), @logs.size, @entrant_count, @withdrawn_at(cut))
 }
 
 pub fn Ledger.sealed_ranking(self, name: Str) -> Ranking? {
   claim (result is none) == every seal in @seals { seal.name != name }
   claim every seal in @seals {
     if seal.name == name {
-      result == ranking.rank(entries_in(included(@logs, seal.cut)), @logs.size, @entrant_count)
+      counted = included(@logs, seal.cut)
+      result == ranking.rank(entries_in(counted), @logs.size, @entrant_count, withdrawn_in(counted))
     }
   }
 
@@ -194,7 +205,7 @@ pub fn Ledger.cards_at(self, cut: [Size]) -> List<Card> {
 // standings.
 pub proof fn flaws_match_standings(held: Ledger, judge: TabletId) {
   require judge < held.logs.size
-  claim every row in held.ranking_at(held.vector()) {
+  claim every row in held.ranking_at(held.vector()).rows {
     flaws = held.flaws_of(judge)
     score = row.tally.scores[judge]
     flaws.blanks.has(row.tally.entrant) == (score is none)
@@ -241,11 +252,12 @@ pub proof fn signed_card_is_as_signed(held: Ledger, cut: [Size], judge: TabletId
 }
 
 // The judge's column of `certified` has no blank and no conflict, and is the same as in `shown`.
-pub spec fn is_as_signed(certified: [Row], shown: [Row], judge: TabletId) -> Bool {
-  every row in certified {
+pub spec fn is_as_signed(certified: Ranking, shown: Ranking, judge: TabletId) -> Bool {
+  every row in certified.rows {
     row.tally.scores.get(judge) is some(some(score))
       and score.losers.is_empty()
-      and every was in shown {
+      and (any was in shown.rows { was.tally.entrant == row.tally.entrant })
+      and every was in shown.rows {
         if was.tally.entrant == row.tally.entrant {
           was.tally.scores.get(judge) == row.tally.scores.get(judge)
         }

@@ -70,8 +70,8 @@ test "a later correction changes the standings, and not the sealed ranking" {
   expect ledger.sealed_ranking("final") is none
   expect ledger.add_seal(Seal { position: 0, name: "final", cut: [0, 1] })
   expect ledger.add_edit(entry(1, [0, 1], 9))
-  expect ledger.ranking_at(ledger.vector())[0].tally.total == 9
-  expect ledger.sealed_ranking("final") is some(rows) and rows[0].tally.total == 5
+  expect ledger.ranking_at(ledger.vector()).rows[0].tally.total == 9
+  expect ledger.sealed_ranking("final") is some(sealed) and sealed.rows[0].tally.total == 5
 }
 
 test "a signature is added like any edit, and replaces nothing that it has seen" {

@@ -799,3 +799,87 @@ test "withdrawing an unknown entrant is a mistake, and nothing is played" with s
       == CommandResult { exit_code: 2, stderr: "tablets: line 4: Zoe isn't an entrant\n" }
   })
 }
+
+test "a withdrawn entrant has no row and no conflict line, once the withdrawal arrives"
+    with scenarios {
+  expect_script(
+    [
+      "judges hana bo",
+      "entrants Dov Ada Ben Cleo Bartholomew",
+      "score bo Dov 20",
+      "score hana Dov 19 for bo",
+      "score bo Ada 6",
+      "score hana Ada 7 for bo",
+      "score hana Ben 7",
+      "withdraw hana Bartholomew",
+      "withdraw hana Dov",
+      "show bo",
+      "wait 20",
+      "show bo",
+    ],
+    [
+      "bo#1 sets bo's score for Dov to 20, having seen hana=0 bo=0",
+      "hana#1 sets bo's score for Dov to 19, having seen hana=0 bo=0",
+      "bo#2 sets bo's score for Ada to 6, having seen hana=0 bo=1",
+      "hana#2 sets bo's score for Ada to 7, having seen hana=1 bo=0",
+      "hana#3 sets hana's score for Ben to 7, having seen hana=2 bo=0",
+      "hana#4 withdraws Bartholomew, having seen hana=3 bo=0",
+      "hana#5 withdraws Dov, having seen hana=4 bo=0",
+      "standings on bo, not sealed, at hana=0 bo=2",
+      "  place  entrant      total  hana  bo",
+      "      1  Dov             20     -  20",
+      "      2  Ada              6     -   6",
+      "      3  Ben              0     -   -",
+      "      3  Cleo             0     -   -",
+      "      3  Bartholomew      0     -   -",
+      "standings on bo, not sealed, at hana=5 bo=2",
+      "  place  entrant  total  hana  bo",
+      "      1  Ada          7     -  *7",
+      "      1  Ben          7     7   -",
+      "      3  Cleo         0     -   -",
+      "  * bo's score for Ada: 7 (hana#2) wins over 6 (bo#2)",
+      "  withdrawn: Dov, Bartholomew",
+    ],
+  )
+}
+
+test "a withdrawal that was saved just before a crash still counts" with scenarios {
+  expect_script(
+    [
+      "judges hana bo",
+      "entrants Ada Ben",
+      "crash hana saving 0",
+      "withdraw hana Ben",
+      "withdraw hana Ben",
+      "restart hana",
+      "crash hana saving 1",
+      "withdraw hana Ben",
+      "restart hana",
+      "withdraw hana Ben",
+      "wait 20",
+      "withdraw bo Ben",
+      "withdraw bo Ada",
+      "score bo Ben 4",
+      "log bo",
+      "show bo",
+    ],
+    [
+      "hana crashes before confirming the withdrawal",
+      "hana is down",
+      "hana restarts from 0 records",
+      "hana crashes before confirming the withdrawal",
+      "hana restarts from 1 record",
+      "hana refuses to withdraw Ben: already withdrawn by hana#1",
+      "bo refuses to withdraw Ben: only hana, the head judge, can withdraw an entrant",
+      "bo refuses to withdraw Ada: only hana, the head judge, can withdraw an entrant",
+      "bo#1 sets bo's score for Ben to 4, having seen hana=1 bo=0",
+      "bo holds 2 edits and 0 seals",
+      "  hana#1 withdraws Ben, having seen hana=0 bo=0",
+      "  bo#1 sets bo's score for Ben to 4, having seen hana=1 bo=0",
+      "standings on bo, not sealed, at hana=1 bo=1",
+      "  place  entrant  total  hana  bo",
+      "      1  Ada          0     -   -",
+      "  withdrawn: Ben",
+    ],
+  )
+}

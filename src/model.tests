@@ -81,7 +81,7 @@ fn Model.ranking(self, counted: [Id]) -> List<Line> {
 }
 
 fn lines_of(ranking: Ranking) -> List<Line> {
-  ranking.map(row => {
+  ranking.rows.map(row => {
     points = row.tally.scores.map(entered => {
       score = entered else return List<Int>()
       [score.winner.points] + score.losers.map(loser => loser.points).sorted()

@@ -7,7 +7,8 @@ pub data Tally { entrant: EntrantId, scores: List<Score?>, total: i128 }
 
 pub data Row { place: Int, tally: Tally }
 
-pub type Ranking = List<Row>
+// The `withdrawn` have no rows, and are in the order that they were listed.
+pub data Ranking { rows: List<Row>, withdrawn: List<EntrantId> }
 
 pub spec fn edits_to(counted: [Entry], entrant: Int, judge: Int) -> [Entry] {
   counted.filter(change => change.entrant == entrant).filter(change => change.judge == judge)
@@ -35,21 +36,30 @@ fn tally_for(entrant: EntrantId, counted: [Entry], judge_count: Size) -> Tally {
 }
 
 // Entrants who tie share a place, as in 1, 1, 3, and stay in the order that they were listed.
-pub fn rank(counted: [Entry], judge_count: Size, entrant_count: Size) -> Ranking {
-  // Nobody is left out, or listed twice.
-  claim result.size == entrant_count
-  claim every entrant in 0..entrant_count { result.any(row => row.tally.entrant == entrant) }
-  claim every row in result { row.tally.entrant < entrant_count }
+pub fn rank(
+  counted: [Entry],
+  judge_count: Size,
+  entrant_count: Size,
+  withdrawn: [EntrantId],
+) -> Ranking {
+  // Each entrant has a row or else is withdrawn. Nobody is left out, or listed twice.
+  claim result.rows.size + result.withdrawn.size == entrant_count
+  claim result.withdrawn == range_list(0, entrant_count).filter(entrant => withdrawn.has(entrant))
+  claim every entrant in 0..entrant_count {
+    result.rows.any(row => row.tally.entrant == entrant) == not withdrawn.has(entrant)
+  }
+
+  claim every row in result.rows { row.tally.entrant < entrant_count }
 
   // Each score is decided by the edits to that score, and by no others.
-  claim every row in result {
+  claim every row in result.rows {
     row.tally.scores.size == judge_count and every judge, score in row.tally.scores {
       score == conflicts.resolve(edits_to(counted, row.tally.entrant, judge))
     }
   }
 
   // A total is the sum of the winning scores beside it.
-  claim every row in result {
+  claim every row in result.rows {
     row.tally.total == row.tally.scores.sum(score => if score is some(entered) {
       entered.winner.points
     } else {
@@ -58,25 +68,31 @@ pub fn rank(counted: [Entry], judge_count: Size, entrant_count: Size) -> Ranking
   }
 
   // An entrant's place is one more than the number who scored higher, and the best come first.
-  claim every row in result {
-    row.place == 1 + result.count(other => other.tally.total > row.tally.total)
+  claim every row in result.rows {
+    row.place == 1 + result.rows.count(other => other.tally.total > row.tally.total)
   }
 
-  claim every i in 1..result.size { result[i - 1].tally.total >= result[i].tally.total }
+  claim every i in 1..result.rows.size {
+    result.rows[i - 1].tally.total >= result.rows[i].tally.total
+  }
 
   // Entrants who tie are in the order that they were listed.
-  claim every j in 0..result.size {
+  claim every j in 0..result.rows.size {
     every i in 0..j {
-      if result[i].tally.total == result[j].tally.total {
-        result[i].tally.entrant < result[j].tally.entrant
+      if result.rows[i].tally.total == result.rows[j].tally.total {
+        result.rows[i].tally.entrant < result.rows[j].tally.entrant
       }
     }
   }
 
   var tallies = List.filled_by(entrant_count, entrant => tally_for(entrant, counted, judge_count))
   tallies.sort_with((a, b) => a.total > b.total)
-  tallies.map(tally => Row {
+  tallies.retain(tally => not withdrawn.has(tally.entrant))
+  rows = tallies.map(tally => Row {
     place: 1 + tallies.partition_point(other => other.total > tally.total),
     tally,
   })
+
+  entrants = List.filled_by(entrant_count, entrant => EntrantId(entrant))
+  Ranking { rows, withdrawn: entrants.filter(entrant => withdrawn.has(entrant)) }
 }

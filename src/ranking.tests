@@ -7,8 +7,8 @@ fn entry(author: Size, seen: Vector, judge: Size, entrant: Size, points: Int) ->
 }
 
 // Each row's place, entrant and total, in a contest with two judges.
-fn outline(counted: [Entry], entrant_count: Size) -> Text {
-  rows = rank(counted, 2, entrant_count)
+fn outline(counted: [Entry], entrant_count: Size, withdrawn: [EntrantId] = []) -> Text {
+  rows = rank(counted, 2, entrant_count, withdrawn).rows
   rows.map(row => "{row.place}:{row.tally.entrant}={row.tally.total}").join(" ")
 }
 
@@ -23,6 +23,7 @@ test "ties share a place, and an entrant with no score is above one with a penal
     entry(1, [0, 1], 1, 0, -2),
   ]
   expect outline(counted, 4) == "1:1=7 1:3=7 3:2=0 4:0=-2"
+  expect outline(counted, 4, withdrawn: [1]) == "1:3=7 2:2=0 3:0=-2"
 }
 
 test "only the winner of a conflict is added" {

@@ -93,11 +93,11 @@ pub fn card_lines(roster: Roster, shown: [Card]) -> List<Text> {
   })
 }
 
-// A table with a column for each judge, and then a line for each conflict.
+// A table with a column for each judge, a line for each conflict, and then any who are withdrawn.
 pub fn ranking_lines(roster: Roster, ranking: Ranking) -> List<Text> {
   headings: List<Text> = ["place", "entrant", "total"]
-  var rows: List<List<Text>> = [headings + roster.judges], conflicts = List<Text>()
-  for row in ranking {
+  var rows: List<List<Text>> = [headings + roster.judges], notes = List<Text>()
+  for row in ranking.rows {
     var cells: List<Text> = ["{row.place}", roster.entrants[row.tally.entrant], "{row.tally.total}"]
     for entered in row.tally.scores {
       match entered {
@@ -105,7 +105,7 @@ pub fn ranking_lines(roster: Roster, ranking: Ranking) -> List<Text> {
         some(score) if score.losers.is_empty() => cells.push("{score.winner.points}")
         some(score) => {
           cells.push("*{score.winner.points}")
-          conflicts.push(conflict_text(roster, score))
+          notes.push(conflict_text(roster, score))
         }
       }
     }
@@ -113,9 +113,13 @@ pub fn ranking_lines(roster: Roster, ranking: Ranking) -> List<Text> {
     rows.push(cells)
   }
 
+  if not ranking.withdrawn.is_empty() {
+    notes.push("withdrawn: {entrants_text(roster, ranking.withdrawn)}")
+  }
+
   var alignments = List.filled(rows[0].size, unicode.Align.right)
   alignments[1] = :left
-  unicode.format_table(rows, alignments).lines().map(line => "{line}") + conflicts
+  unicode.format_table(rows, alignments).lines().map(line => "{line}") + notes
 }
 
 fn conflict_text(roster: Roster, score: Score) -> Text {

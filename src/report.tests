@@ -41,7 +41,7 @@ test "conflicts are listed for every judge and entrant, in the table's order" {
     entry(2, 0, 1, -6),
     entry(1, 1, 2, 5),
   ]
-  expect ranking_lines(roster, ranking.rank(counted, 3, 3)) == [
+  expect ranking_lines(roster, ranking.rank(counted, 3, 3, [])) == [
     "place  entrant  total  hana  bo  cy",
     "    1  Ben          9    *9   -   -",
     "    2  Ada          5     -  *1  *4",
@@ -82,6 +82,7 @@ test "every winning and losing value of a ranking is printed" (made_up: List<Mad
     table_rows.push(printed)
   }
 
-  without_padding = ranking_lines(roster, rows).map(line => line.words().list().join(" "))
+  without_padding = ranking_lines(roster, Ranking { rows, withdrawn: [] })
+    .map(line => line.words().list().join(" "))
   expect without_padding == table_rows + conflict_lines
 }
