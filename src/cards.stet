@@ -1,7 +1,7 @@
-// A judge's card is their scores for all the entrants, whoever entered them. This says how a card
-// stands in a given set of edits.
+// A judge's card is their scores for the entrants who aren't withdrawn, whoever entered them. This
+// says how a card stands in a given set of edits.
 import ./conflicts
-import ./edits { Edit, EntrantId, Entry, Signature, TabletId, entries_in }
+import ./edits { Edit, EntrantId, Entry, Signature, TabletId, entries_in, withdrawn_in }
 import ./ranking { edits_to }
 
 // What stops a card from being signed. The entrants are in the order that they were listed.
@@ -19,18 +19,26 @@ pub fn Card.is_signed(self) -> Bool {
   @signature is not none and @uncovered.is_empty() and @flaws.is_empty()
 }
 
-pub fn flaws_of(judge: TabletId, entries: [Entry], entrant_count: Size) -> Flaws {
+pub fn flaws_of(
+  judge: TabletId,
+  entries: [Entry],
+  entrant_count: Size,
+  withdrawn: [EntrantId],
+) -> Flaws {
   // They're just the scores that a ranking of these entries has as blank, or with a loser.
   claim every entrant in result.blanks + result.conflicts { entrant < entrant_count }
   claim every entrant in 0..entrant_count {
     score = conflicts.resolve(edits_to(entries, entrant, judge))
-    result.blanks.has(entrant) == (score is none)
-      and result.conflicts.has(entrant) == (score is some(entered) and entered.losers.size > 0)
+    competes = not withdrawn.has(entrant)
+    result.blanks.has(entrant) == (competes and score is none)
+      and result.conflicts.has(entrant)
+        == (competes and score is some(entered) and entered.losers.size > 0)
   }
 
   own = entries.filter(entry => entry.judge == judge)
   var flaws = Flaws {}
   for entrant in 0..entrant_count {
+    if withdrawn.has(entrant) { continue }
     proof either_filter_first(entries, entrant, judge)
     match conflicts.resolve(own.filter(entry => entry.entrant == entrant)) {
       none => flaws.blanks.push(entrant)
@@ -82,7 +90,8 @@ pub fn cards_in(counted: [Edit], judge_count: Size, entrant_count: Size) -> List
   claim every judge, card in result {
     card.judge == judge
       and card.signature == latest_signature(judge, counted)
-      and card.flaws == flaws_of(judge, edits.only_entries(counted), entrant_count)
+      and card.flaws
+        == flaws_of(judge, edits.only_entries(counted), entrant_count, edits.withdrawn_by(counted))
   }
 
   // Every edit to the card that its signature hadn't seen is uncovered, and no other.
@@ -91,19 +100,22 @@ pub fn cards_in(counted: [Edit], judge_count: Size, entrant_count: Size) -> List
       card.uncovered.has(entry)
         == (counted.has(:entry(entry))
           and entry.judge == card.judge
+          and not withdrawn_in(counted).has(entry.entrant)
           and card.signature is some(latest)
           and entry.seen[entry.author] >= (latest.seen.get(entry.author) else 0))
     }
   }
 
   entries = edits.only_entries(counted)
+  withdrawn = edits.withdrawn_by(counted)
   List.filled_by(judge_count, judge => {
     signature = latest_signature(judge, counted)
     uncovered = entries.filter(
       entry => entry.judge == judge
         and signature is some(latest)
         and not entry.is_within(latest.seen)
+        and not withdrawn.has(entry.entrant)
     )
-    Card { judge, signature, uncovered, flaws: flaws_of(judge, entries, entrant_count) }
+    Card { judge, signature, uncovered, flaws: flaws_of(judge, entries, entrant_count, withdrawn) }
   })
 }

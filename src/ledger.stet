@@ -191,7 +191,7 @@ pub fn Ledger.sealed_ranking(self, name: Str) -> Ranking? {
 
 // The flaws of one card, in all that the tablet holds.
 pub fn Ledger.flaws_of(self, judge: TabletId) -> Flaws {
-  cards.flaws_of(judge, @entries_at(@vector()), @entrant_count)
+  cards.flaws_of(judge, @entries_at(@vector()), @entrant_count, @withdrawn_at(@vector()))
 }
 
 pub fn Ledger.cards_at(self, cut: [Size]) -> List<Card> {
