@@ -21,11 +21,14 @@ data Line { place: Int, entrant: Int, total: i128, points: List<List<Int>> }
 // `shown` is the standings on the judge's tablet as they signed.
 data Signing { id: Id, seen: List<Id>, shown: List<Line> }
 
+data Withdrawing { id: Id, seen: List<Id>, entrant: Int }
+
 data CardLine { judge: Int, signature: Id?, uncovered: List<Id>, flaws: Flaws }
 
 type Model {
   entries: List<Entry> = [],
   signings: List<Signing> = [],
+  withdrawings: List<Withdrawing> = [],
   sealed: Map<Text, List<Line>> = Map(),
   sealed_cards: Map<Text, List<CardLine>> = Map(),
   certified_count: Int = 0,
@@ -65,8 +68,18 @@ fn Model.points(self, counted: [Id], judge: Int, entrant: Int) -> List<Int> {
   []
 }
 
+fn Model.is_withdrawn(self, counted: [Id], entrant: Int) -> Bool {
+  @withdrawings.any(made => made.entrant == entrant and counted.has(made.id))
+}
+
+fn all_entrants() -> List<Size> { List.filled_by(entrant_count, entrant => Size(entrant)) }
+
+fn Model.competing(self, counted: [Id]) -> List<Size> {
+  all_entrants().filter(entrant => not @is_withdrawn(counted, entrant))
+}
+
 fn Model.ranking(self, counted: [Id]) -> List<Line> {
-  var lines = List.filled_by(entrant_count, entrant => {
+  var lines = @competing(counted).map(entrant => {
     points = List.filled_by(judge_count, judge => @points(counted, judge, entrant))
     Line { place: 0, entrant, total: points.sum(values => values.first() else 0), points }
   })
@@ -81,6 +94,8 @@ fn Model.ranking(self, counted: [Id]) -> List<Line> {
 }
 
 fn lines_of(ranking: Ranking) -> List<Line> {
+  expect ranking.withdrawn
+    == all_entrants().filter(entrant => not ranking.rows.any(row => row.tally.entrant == entrant))
   ranking.rows.map(row => {
     points = row.tally.scores.map(entered => {
       score = entered else return List<Int>()
@@ -92,7 +107,7 @@ fn lines_of(ranking: Ranking) -> List<Line> {
 }
 
 fn Model.card(self, counted: [Id], judge: Int) -> CardLine {
-  entrants = List.filled_by(entrant_count, entrant => Size(entrant))
+  entrants = @competing(counted)
   flaws = Flaws {
     blanks: entrants.filter(entrant => @points(counted, judge, entrant).size == 0),
     conflicts: entrants.filter(entrant => @points(counted, judge, entrant).size > 1),
@@ -100,7 +115,9 @@ fn Model.card(self, counted: [Id], judge: Int) -> CardLine {
 
   latest = @signings.last_where(signing => signing.id.0 == judge and counted.has(signing.id))
     else return CardLine { judge, signature: none, uncovered: [], flaws }
-  own = @entries.filter(entry => entry.judge == judge).map(entry => entry.id)
+  own = @entries
+    .filter(entry => entry.judge == judge and not @is_withdrawn(counted, entry.entrant))
+    .map(entry => entry.id)
   uncovered = own.filter(id => counted.has(id) and not latest.seen.has(id)).sorted()
   CardLine { judge, signature: latest.id, uncovered, flaws }
 }
@@ -123,11 +140,14 @@ fn card_lines_of(shown: [Card]) -> List<CardLine> {
 }
 
 fn Model.ids(self) -> List<Id> {
-  @entries.map(entry => entry.id) + @signings.map(signing => signing.id)
+  @entries.map(entry => entry.id)
+    + @signings.map(signing => signing.id)
+    + @withdrawings.map(made => made.id)
 }
 
 fn Model.seen_by(self, id: Id) -> List<Id> {
   if @entries.first_where(entry => entry.id == id) is some(entry) { return entry.seen }
+  if @withdrawings.first_where(other => other.id == id) is some(made) { return made.seen }
   signing = @signings.first_where(made => made.id == id) else panic("no such edit")
   signing.seen
 }
@@ -168,6 +188,31 @@ fn Model.sign(edit self, edit venue: Venue, on: Size) {
   }
 
   if is_saved { @signings.push(Signing { id, seen, shown }) }
+}
+
+fn Model.withdraw(edit self, edit venue: Venue, on: Size, entrant: Size) {
+  was = copy venue.devices[on].tablet else return
+  (id, seen) = (@next_id(on), saved_ids(venue, on))
+  outcome = venue.withdraw(on, entrant)
+  is_saved = saved_ids(venue, on).has(id)
+  if on != 0 {
+    expect outcome == :withdrawal_refused(entrant, :not_head) and not is_saved
+  } else if @withdrawings.first_where(made => made.entrant == entrant) is some(first) {
+    expect outcome is :withdrawal_refused(_, :already_withdrawn(given))
+      and id_of(:withdrawal(given)) == first.id
+    expect not is_saved
+  } else {
+    expect outcome == :crashed or (outcome is :confirmed(_) and is_saved)
+  }
+
+  if is_saved { @withdrawings.push(Withdrawing { id, seen, entrant }) }
+
+  // No card that was signed is now unsigned.
+  now = venue.devices[on].tablet else return
+  cards_now = now.ledger.cards_at(now.ledger.vector())
+  for card in was.ledger.cards_at(was.ledger.vector()) {
+    if card.is_signed() { expect cards_now[card.judge] == card }
+  }
 }
 
 // The judge mends each flaw that their tablet shows, and signs.
@@ -308,14 +353,13 @@ fn Model.check_all_arrive(self, edit venue: Venue) {
   }
 }
 
-// Returns how many results were certified.
-fn check_signing(seed: Int) -> Int {
+fn check_signing(seed: Int, withdraws: Bool = false) -> Model {
   var rng = random.stream(seed, 1), model = Model {}
   var venue = Venue.new(judge_count, entrant_count, seed)
   venue.set_conditions(Conditions { loss: rng.below(40), repeat: 30, max_delay: 3 })
   for _ in 0..150 {
     on = rng.below(judge_count)
-    match rng.below(36) {
+    match rng.below(if withdraws { 37 } else { 36 }) {
       0..=1 => model.enter_any_score(edit venue, on, edit rng)
       2 => model.sign(edit venue, on)
       3..=9 => model.finish_card(edit venue, on, edit rng)
@@ -325,6 +369,11 @@ fn check_signing(seed: Int) -> Int {
       16..=20 => venue.join([on])
       21 => venue.crash_in_next_save(on, rng.below(3))
       22..=25 => if not venue.is_up(on) or rng.chance(0.3) { venue.restart(on) }
+      36 => model.withdraw(
+        edit venue,
+        if rng.chance(0.5) { 0 } else { on },
+        rng.below(entrant_count),
+      )
       else => venue.tick()
     }
 
@@ -332,7 +381,7 @@ fn check_signing(seed: Int) -> Int {
   }
 
   model.check_all_arrive(edit venue)
-  model.certified_count
+  model
 }
 
 test "signing and certifying match the model through losses, splits and crashes" (seed: Int) {
@@ -341,5 +390,22 @@ test "signing and certifying match the model through losses, splits and crashes"
 }
 
 test "that holds in contests with several certified results" {
-  expect List.filled_by(10, seed => check_signing(seed)).sum() >= 5
+  expect List.filled_by(10, seed => check_signing(seed).certified_count).sum() >= 5
+}
+
+test "withdrawing matches the model through losses, splits and crashes" (seed: Int) {
+  set_time_limit(120s)
+  _ = check_signing(seed, withdraws: true)
+}
+
+test "that holds in contests that are sealed before a withdrawal, and certified after it" {
+  models = List.filled_by(20, seed => check_signing(seed, withdraws: true))
+  mixed_count = models.count(model => {
+    model.sealed.any((_, lines) => lines.size == entrant_count)
+      and model.sealed.any(
+        (name, lines) => name.starts_with("final") and 0 < lines.size < entrant_count
+      )
+  })
+
+  expect mixed_count >= 3
 }
