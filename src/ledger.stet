@@ -129,34 +129,37 @@ pub fn Ledger.withdrawal_of(self, entrant: EntrantId) -> Withdrawal? {
   none
 }
 
-// This reads the logs directly, since listing the cut's edits first slows the audit by a tenth.
-fn Ledger.entries_at(self, cut: [Size]) -> List<Entry> {
+// The cut's entries, and the entrants that it withdraws. This reads the logs directly and just
+// once, since a second pass slows the audit by a tenth.
+fn Ledger.counted_at(self, cut: [Size]) -> (List<Entry>, List<EntrantId>) {
   require cut.size == @logs.size
-  claim result == entries_in(included(@logs, cut))
+  claim result.0 == entries_in(included(@logs, cut))
+  claim result.1 == withdrawn_in(included(@logs, cut))
 
-  var entries = List<Entry>()
+  var entries = List<Entry>(), withdrawn = List<EntrantId>()
   for author, log in @logs {
     invariant entries == entries_in(included(@logs[..author], cut[..author]))
+    invariant withdrawn == withdrawn_in(included(@logs[..author], cut[..author]))
 
-    spec earlier = entries
+    spec earlier_entries = entries
+    spec earlier_withdrawn = withdrawn
     counted = log.first_items(cut[author])
     for at, change in counted {
-      invariant entries == earlier + entries_in(counted[..at])
+      invariant entries == earlier_entries + entries_in(counted[..at])
+      invariant withdrawn == earlier_withdrawn + withdrawn_in(counted[..at])
 
-      if change is :entry(entry) { entries.push(entry) }
+      match change {
+        :entry(entry) => entries.push(entry)
+        :withdrawal(withdrawal) => withdrawn.push(withdrawal.entrant)
+        :signature(_) => {}
+      }
     }
 
     proof entries_in_both(included(@logs[..author], cut[..author]), counted)
+    proof withdrawn_in_both(included(@logs[..author], cut[..author]), counted)
   }
 
-  entries
-}
-
-fn Ledger.withdrawn_at(self, cut: [Size]) -> List<EntrantId> {
-  require cut.size == @logs.size
-  claim result == withdrawn_in(included(@logs, cut))
-
-  edits.withdrawn_by(@logs[head].first_items(cut[head]))
+  (entries, withdrawn)
 }
 
 pub fn Ledger.ranking_at(self, cut: [Size]) -> Ranking {
@@ -173,7 +176,8 @@ pub fn Ledger.ranking_at(self, cut: [Size]) -> Ranking {
   }
 
   proof each_score_has_an_edit_that_stands(self, cut)
-  ranking.rank(@entries_at(cut), @logs.size, @entrant_count, @withdrawn_at(cut))
+  (entries, withdrawn) = @counted_at(cut)
+  ranking.rank(entries, @logs.size, @entrant_count, withdrawn)
 }
 
 pub fn Ledger.sealed_ranking(self, name: Str) -> Ranking? {
@@ -191,7 +195,8 @@ pub fn Ledger.sealed_ranking(self, name: Str) -> Ranking? {
 
 // The flaws of one card, in all that the tablet holds.
 pub fn Ledger.flaws_of(self, judge: TabletId) -> Flaws {
-  cards.flaws_of(judge, @entries_at(@vector()), @entrant_count, @withdrawn_at(@vector()))
+  (entries, withdrawn) = @counted_at(@vector())
+  cards.flaws_of(judge, entries, @entrant_count, withdrawn)
 }
 
 pub fn Ledger.cards_at(self, cut: [Size]) -> List<Card> {

@@ -97,6 +97,13 @@ proof fn entries_in_both(a: [Edit], b: [Edit]) {
   if b.size > 0 { entries_in_both(a, b[..b.size - 1]) }
 }
 
+proof fn withdrawn_in_both(a: [Edit], b: [Edit]) {
+  decreases b.size
+  claim withdrawn_in(a + b) == withdrawn_in(a) + withdrawn_in(b)
+
+  if b.size > 0 { withdrawn_in_both(a, b[..b.size - 1]) }
+}
+
 spec fn start_of(log: [Edit], count: Size) -> [Edit] { log[..min(count, log.size)] }
 
 proof fn same_entries_included(a: [List<Edit>], b: [List<Edit>], a_cut: [Size], b_cut: [Size]) {
