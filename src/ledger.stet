@@ -237,23 +237,41 @@ pub proof fn signed_card_is_as_signed(held: Ledger, cut: [Size], judge: TabletId
   signature = held.cards_at(cut)[judge].signature else return
   prove included(held.logs, cut).has(:signature(signature))
   prove every author in 0..cut.size { signature.seen[author] <= cut[author] }
-  prove every author in 0..cut.size {
-    every position in signature.seen[author]..cut[author] {
-      not is_on_card(held.logs[author][position], judge)
-    }
-  } by {
-    cut_fixes_what_counts(held, cut, held.logs[author][position])
-  }
-
   same_edits_included(held.logs, signer.logs, signature.seen)
   prove every entrant in 0..held.entrant_count {
-    ranking.edits_to(entries_in(included(held.logs, cut)), entrant, judge)
-      == ranking.edits_to(entries_in(included(signer.logs, signature.seen)), entrant, judge)
+    if not withdrawn_in(included(held.logs, cut)).has(entrant) {
+      ranking.edits_to(entries_in(included(held.logs, cut)), entrant, judge)
+        == ranking.edits_to(entries_in(included(signer.logs, signature.seen)), entrant, judge)
+    }
   } by {
-    same_card_included(held.logs, signature.seen, cut, entrant, judge)
+    if not withdrawn_in(included(held.logs, cut)).has(entrant) {
+      signature_covers_score(held, cut, judge, signature.seen, entrant)
+    }
   }
 
+  stays_withdrawn(held, signature.seen, cut)
   signed_card_has_no_flaw(held, cut, judge)
+  prove included(signer.logs, signer.vector()) == included(held.logs, signature.seen)
+  prove every entrant in 0..held.entrant_count {
+    if withdrawn_in(included(signer.logs, signer.vector())).has(entrant) {
+      withdrawn_in(included(held.logs, cut)).has(entrant)
+    }
+  }
+
+  prove every row in held.ranking_at(cut).rows {
+    row.tally.entrant < held.entrant_count
+      and not withdrawn_in(included(held.logs, cut)).has(row.tally.entrant)
+  }
+
+  prove every entrant in 0..held.entrant_count {
+    if not withdrawn_in(included(held.logs, cut)).has(entrant) {
+      signer.ranking_at(signer.vector()).rows.any(was => was.tally.entrant == entrant)
+    }
+  }
+
+  prove every row in held.ranking_at(cut).rows {
+    signer.ranking_at(signer.vector()).rows.any(was => was.tally.entrant == row.tally.entrant)
+  }
 }
 
 // The judge's column of `certified` has no blank and no conflict, and is the same as in `shown`.
@@ -261,7 +279,7 @@ pub spec fn is_as_signed(certified: Ranking, shown: Ranking, judge: TabletId) ->
   every row in certified.rows {
     row.tally.scores.get(judge) is some(some(score))
       and score.losers.is_empty()
-      and (any was in shown.rows { was.tally.entrant == row.tally.entrant })
+      and shown.rows.any(was => was.tally.entrant == row.tally.entrant)
       and every was in shown.rows {
         if was.tally.entrant == row.tally.entrant {
           was.tally.scores.get(judge) == row.tally.scores.get(judge)
@@ -286,6 +304,8 @@ pub proof fn signature_changes_no_ranking(
 
   same_entries_included(earlier.logs, later.logs, cut, cut)
   same_entries_included(earlier.logs, later.logs, earlier.vector(), later.vector())
+  same_withdrawn_included(earlier.logs, later.logs, cut, cut)
+  same_withdrawn_included(earlier.logs, later.logs, earlier.vector(), later.vector())
 }
 
 // With the claims on a Tablet, this says that a restart gives the same ledger back.

@@ -35,6 +35,53 @@ fn tally_for(entrant: EntrantId, counted: [Entry], judge_count: Size) -> Tally {
   Tally { entrant, total: scores.sum(score => points_of(score)), scores }
 }
 
+spec fn is_ahead(a: Tally, b: Tally) -> Bool {
+  a.total > b.total or (a.total == b.total and a.entrant < b.entrant)
+}
+
+spec fn is_best_first(tallies: [Tally]) -> Bool {
+  every j in 0..tallies.size {
+    every i in 0..j { is_ahead(tallies[i], tallies[j]) }
+  }
+}
+
+fn sorted_tallies(counted: [Entry], judge_count: Size, entrant_count: Size) -> List<Tally> {
+  claim is_best_first(result)
+  claim every entrant in 0..entrant_count { result.any(tally => tally.entrant == entrant) }
+  claim every tally in result {
+    tally.entrant < entrant_count and tally == tally_for(tally.entrant, counted, judge_count)
+  }
+
+  var tallies = List.filled_by(entrant_count, entrant => tally_for(entrant, counted, judge_count))
+  tallies.sort_with((a, b) => a.total > b.total)
+  tallies
+}
+
+pub spec fn without(tallies: [Tally], withdrawn: [EntrantId]) -> [Tally] {
+  tallies.filter(tally => not withdrawn.has(tally.entrant))
+}
+
+proof fn rest_stay_in_order(tallies: [Tally], withdrawn: [EntrantId]) {
+  require is_best_first(tallies)
+  decreases tallies.size
+  claim is_best_first(without(tallies, withdrawn))
+
+  if tallies.size > 0 { rest_stay_in_order(tallies[..tallies.size - 1], withdrawn) }
+}
+
+fn with_places(tallies: [Tally]) -> List<Row> {
+  proved require is_best_first(tallies)
+  claim result.size == tallies.size and every i, row in result { row.tally == tallies[i] }
+  claim every row in result {
+    row.place == 1 + result.count(other => other.tally.total > row.tally.total)
+  }
+
+  tallies.map(tally => Row {
+    place: 1 + tallies.partition_point(other => other.total > tally.total),
+    tally,
+  })
+}
+
 // Entrants who tie share a place, as in 1, 1, 3, and stay in the order that they were listed.
 pub fn rank(
   counted: [Entry],
@@ -43,8 +90,14 @@ pub fn rank(
   withdrawn: [EntrantId],
 ) -> Ranking {
   // Each entrant has a row or else is withdrawn. Nobody is left out, or listed twice.
-  claim result.rows.size + result.withdrawn.size == entrant_count
-  claim result.withdrawn == range_list(0, entrant_count).filter(entrant => withdrawn.has(entrant))
+  claim every entrant: EntrantId {
+    result.withdrawn.has(entrant) == (entrant < entrant_count and withdrawn.has(entrant))
+  }
+
+  claim every j in 0..result.rows.size {
+    every i in 0..j { result.rows[i].tally.entrant != result.rows[j].tally.entrant }
+  }
+
   claim every entrant in 0..entrant_count {
     result.rows.any(row => row.tally.entrant == entrant) == not withdrawn.has(entrant)
   }
@@ -85,14 +138,12 @@ pub fn rank(
     }
   }
 
-  var tallies = List.filled_by(entrant_count, entrant => tally_for(entrant, counted, judge_count))
-  tallies.sort_with((a, b) => a.total > b.total)
+  var tallies = sorted_tallies(counted, judge_count, entrant_count)
+  proof rest_stay_in_order(tallies, withdrawn)
   tallies.retain(tally => not withdrawn.has(tally.entrant))
-  rows = tallies.map(tally => Row {
-    place: 1 + tallies.partition_point(other => other.total > tally.total),
-    tally,
-  })
-
   entrants = List.filled_by(entrant_count, entrant => EntrantId(entrant))
-  Ranking { rows, withdrawn: entrants.filter(entrant => withdrawn.has(entrant)) }
+  Ranking {
+    rows: with_places(tallies),
+    withdrawn: entrants.filter(entrant => withdrawn.has(entrant)),
+  }
 }

@@ -123,22 +123,53 @@ proof fn same_entries_included(a: [List<Edit>], b: [List<Edit>], a_cut: [Size], 
   }
 }
 
-spec fn is_on_card(change: Edit, judge: Int) -> Bool {
-  change is :entry(entry) and entry.judge == judge
+proof fn same_withdrawn_included(a: [List<Edit>], b: [List<Edit>], a_cut: [Size], b_cut: [Size]) {
+  require b.size == a.size, a_cut.size == a.size, b_cut.size == a.size
+  require every author in 0..a.size {
+    withdrawn_in(start_of(a[author], a_cut[author]))
+      == withdrawn_in(start_of(b[author], b_cut[author]))
+  }
+
+  decreases a.size
+  claim withdrawn_in(included(a, a_cut)) == withdrawn_in(included(b, b_cut))
+
+  if a.size > 0 {
+    last = a.size - 1
+    same_withdrawn_included(a[..last], b[..last], a_cut[..last], b_cut[..last])
+    withdrawn_in_both(included(a[..last], a_cut[..last]), start_of(a[last], a_cut[last]))
+    withdrawn_in_both(included(b[..last], b_cut[..last]), start_of(b[last], b_cut[last]))
+  }
 }
 
-proof fn same_card_in_log(log: [Edit], start: Int, end: Int, entrant: Int, judge: Int) {
+proof fn stays_withdrawn(held: Ledger, seen: [Size], cut: [Size]) {
+  require seen.size == held.logs.size, cut.size == held.logs.size
+  require every author in 0..cut.size { seen[author] <= cut[author] }
+  claim every entrant in withdrawn_in(included(held.logs, seen)) {
+    withdrawn_in(included(held.logs, cut)).has(entrant)
+  }
+
+  prove every change in included(held.logs, seen) { included(held.logs, cut).has(change) } by {
+    cut_fixes_what_counts(held, seen, change)
+    cut_fixes_what_counts(held, cut, change)
+  }
+}
+
+spec fn sets_score(change: Edit, entrant: Int, judge: Int) -> Bool {
+  change is :entry(entry) and entry.entrant == entrant and entry.judge == judge
+}
+
+proof fn same_score_in_log(log: [Edit], start: Int, end: Int, entrant: Int, judge: Int) {
   require 0 <= start <= end <= log.size
-  require every position in start..end { not is_on_card(log[position], judge) }
+  require every position in start..end { not sets_score(log[position], entrant, judge) }
   decreases end
   claim ranking.edits_to(entries_in(log[..end]), entrant, judge)
     == ranking.edits_to(entries_in(log[..start]), entrant, judge)
 
-  if start < end { same_card_in_log(log, start, end - 1, entrant, judge) }
+  if start < end { same_score_in_log(log, start, end - 1, entrant, judge) }
 }
 
-// Two cuts have the same edits to a score if no edit between them is on that judge's card.
-proof fn same_card_included(
+// Two cuts have the same edits to a score if no edit between them sets it.
+proof fn same_score_included(
   logs: [List<Edit>],
   seen: [Size],
   cut: [Size],
@@ -149,7 +180,7 @@ proof fn same_card_included(
   require every author in 0..logs.size {
     seen[author] <= cut[author] <= logs[author].size
       and every position in seen[author]..cut[author] {
-        not is_on_card(logs[author][position], judge)
+        not sets_score(logs[author][position], entrant, judge)
       }
   }
 
@@ -159,19 +190,47 @@ proof fn same_card_included(
 
   if logs.size > 0 {
     last = logs.size - 1
-    same_card_included(logs[..last], seen[..last], cut[..last], entrant, judge)
-    same_card_in_log(logs[last], seen[last], cut[last], entrant, judge)
+    same_score_included(logs[..last], seen[..last], cut[..last], entrant, judge)
+    same_score_in_log(logs[last], seen[last], cut[last], entrant, judge)
     entries_in_both(included(logs[..last], seen[..last]), logs[last][..seen[last]])
     entries_in_both(included(logs[..last], cut[..last]), logs[last][..cut[last]])
   }
 }
 
+proof fn signature_covers_score(
+  held: Ledger,
+  cut: [Size],
+  judge: TabletId,
+  seen: [Size],
+  entrant: EntrantId,
+) {
+  require is_sealable(held.logs, cut), judge < held.logs.size, seen.size == cut.size
+  require every author in 0..cut.size { seen[author] <= cut[author] }
+  require held.cards_at(cut)[judge].is_signed()
+  require held.cards_at(cut)[judge].signature is some(latest) and latest.seen == seen
+  require not withdrawn_in(included(held.logs, cut)).has(entrant)
+  claim ranking.edits_to(entries_in(included(held.logs, cut)), entrant, judge)
+    == ranking.edits_to(entries_in(included(held.logs, seen)), entrant, judge)
+
+  prove every author in 0..cut.size {
+    every position in seen[author]..cut[author] {
+      not sets_score(held.logs[author][position], entrant, judge)
+    }
+  } by {
+    cut_fixes_what_counts(held, cut, held.logs[author][position])
+  }
+
+  same_score_included(held.logs, seen, cut, entrant, judge)
+}
+
 proof fn signed_card_has_no_flaw(held: Ledger, cut: [Size], judge: TabletId) {
   require cut.size == held.logs.size, judge < held.logs.size, held.cards_at(cut)[judge].is_signed()
   claim every entrant in 0..held.entrant_count {
-    conflicts.resolve(ranking.edits_to(entries_in(included(held.logs, cut)), entrant, judge))
-        is some(score)
-      and score.losers.is_empty()
+    if not withdrawn_in(included(held.logs, cut)).has(entrant) {
+      conflicts.resolve(ranking.edits_to(entries_in(included(held.logs, cut)), entrant, judge))
+          is some(score)
+        and score.losers.is_empty()
+    }
   } by {
     flaws = held.cards_at(cut)[judge].flaws
     prove not flaws.blanks.has(entrant) and not flaws.conflicts.has(entrant)
