@@ -1,7 +1,7 @@
 // The rules that span tablets and crashes. They follow from the claims on a Venue, so they hold
 // after any steps, on any network. `earlier` and `later` may be the same moment.
 import ./cuts { is_sealable }
-import ./edits { Edit, TabletId, head }
+import ./edits { Edit, TabletId, Withdrawal, head }
 import ./journal { Record, can_follow, can_replay, is_held, logs_in, seals_in }
 import ./ledger { Ledger, Seal, agree, holds }
 import ./tablet { is_beyond }
@@ -115,6 +115,12 @@ pub proof fn certified_scores_are_as_signed(
 
   edits_agree(earlier, later, judge, head, signer, held)
   ledger.signed_card_is_as_signed(held, cut, judge, signer)
+}
+
+// No tablet ever holds a withdrawal that the head judge's hasn't already saved.
+pub proof fn only_head_withdraws(at: Venue, id: TabletId, held: Ledger, made: Withdrawal) {
+  require runs_on(held, at, id), held.added.has(:edited(:withdrawal(made)))
+  claim at.devices[head].journal.has(:edited(:withdrawal(made)))
 }
 
 // Any two tablets that hold a cut's edits have the same winners, losers and places at that cut.

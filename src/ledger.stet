@@ -122,6 +122,16 @@ pub fn Ledger.seal_named(self, name: Str) -> read Seal? {
 }
 
 pub fn Ledger.withdrawal_of(self, entrant: EntrantId) -> Withdrawal? {
+  claim if result is some(held) {
+    held.entrant == entrant and @added.has(:edited(:withdrawal(held)))
+  }
+
+  claim if result is none {
+    every record in @added {
+      not (record is :edited(:withdrawal(held)) and held.entrant == entrant)
+    }
+  }
+
   for change in @logs[head] {
     if change is :withdrawal(withdrawal) and withdrawal.entrant == entrant { return withdrawal }
   }

@@ -110,6 +110,21 @@ pub fn Tablet.sign(edit self) -> Effects {
 
 pub fn Tablet.withdraw(edit self, entrant: EntrantId) -> Effects {
   require entrant < @ledger.entrant_count
+  claim succeeds == (@id == head and (old @ledger).withdrawal_of(entrant) is none)
+  claim if fails :not_head { @id != head }
+  claim if fails :already_withdrawn(given) {
+    @id == head and @ledger.withdrawal_of(entrant) == given
+  }
+
+  claim if fails { self == old self }
+  claim @last_asked == old @last_asked
+  claim if succeeds {
+    result.save is [:edited(change)]
+      and change == :withdrawal(Withdrawal { seen: (old @ledger).vector(), entrant })
+      and @ledger.logs == (old @ledger.logs).with_item_at(head, (old @ledger.logs)[head] + [change])
+      and @ledger.added == old @ledger.added + result.save
+      and sends_only(result, result.save)
+  }
 
   if @id != head { fail WithdrawalRefusal.not_head }
   if @ledger.withdrawal_of(entrant) is some(held) { fail WithdrawalRefusal.already_withdrawn(held) }

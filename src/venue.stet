@@ -139,6 +139,28 @@ pub fn Venue.sign(edit self, id: TabletId) -> Outcome {
 }
 
 pub fn Venue.withdraw(edit self, id: TabletId, entrant: EntrantId) -> Outcome {
+  // A withdrawal is confirmed only once it's saved, and it's saved once.
+  claim if result is :confirmed(record) {
+    @devices[id].journal == (old @devices)[id].journal + [record]
+      and record is :edited(:withdrawal(made))
+      and made.entrant == entrant
+  }
+
+  // On any tablet but the head judge's, it does nothing.
+  claim if id != head {
+    result is :down | :withdrawal_refused(..) and identical(self, old self)
+  }
+
+  // A running tablet's refusal is passed on as it is, and changes nothing.
+  claim every Tablet.withdraw failed why { result == :withdrawal_refused(entrant, why) }
+  claim if result is :withdrawal_refused(..) {
+    Tablet.withdraw failed _ and identical(self, old self)
+  }
+
+  claim (result is :down) == ((old @devices)[id].tablet is none)
+  claim if result is :crashed { (old @devices)[id].crashes_after is not none }
+  claim result is not :refused(_) and result is not :flawed(_)
+
   var running = @devices[id].tablet.take() else return :down
   effects = running.withdraw(entrant) catch refusal {
     @devices[id].tablet = running
