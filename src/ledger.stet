@@ -318,6 +318,33 @@ pub proof fn signature_changes_no_ranking(
   same_withdrawn_included(earlier.logs, later.logs, earlier.vector(), later.vector())
 }
 
+// This is what `Tablet.withdraw` and `add_edit` are claimed to do with a withdrawal.
+spec fn has_taken(later: Ledger, earlier: Ledger, made: Withdrawal) -> Bool {
+  head < earlier.logs.size
+    and later.entrant_count == earlier.entrant_count
+    and later.logs == earlier.logs.with_item_at(head, earlier.logs[head] + [:withdrawal(made)])
+}
+
+pub proof fn withdrawal_changes_nobody_else(earlier: Ledger, later: Ledger, made: Withdrawal) {
+  require has_taken(later, earlier, made)
+  claim ranking.drops_only(
+    later.ranking_at(later.vector()),
+    earlier.ranking_at(earlier.vector()),
+    made.entrant,
+  )
+
+  withdrawal_is_all_that_is_new(earlier, later, made)
+  (entries, withdrawn) = earlier.counted_at(earlier.vector())
+  ranking.one_more_withdrawn(
+    entries,
+    earlier.logs.size,
+    earlier.entrant_count,
+    withdrawn,
+    later.counted_at(later.vector()).1,
+    made.entrant,
+  )
+}
+
 // With the claims on a Tablet, this says that a restart gives the same ledger back.
 pub proof fn same_records_same_ledger(a: Ledger, b: Ledger) {
   require a.added == b.added, a.logs.size == b.logs.size

@@ -57,7 +57,7 @@ fn sorted_tallies(counted: [Entry], judge_count: Size, entrant_count: Size) -> L
   tallies
 }
 
-pub spec fn without(tallies: [Tally], withdrawn: [EntrantId]) -> [Tally] {
+spec fn without(tallies: [Tally], withdrawn: [EntrantId]) -> [Tally] {
   tallies.filter(tally => not withdrawn.has(tally.entrant))
 }
 
@@ -138,6 +138,10 @@ pub fn rank(
     }
   }
 
+  // Who is withdrawn makes no difference to the others' tallies, or to their order.
+  claim tallies_of(result)
+    == without(sorted_tallies(counted, judge_count, entrant_count), withdrawn)
+
   var tallies = sorted_tallies(counted, judge_count, entrant_count)
   proof rest_stay_in_order(tallies, withdrawn)
   tallies.retain(tally => not withdrawn.has(tally.entrant))
@@ -145,5 +149,46 @@ pub fn rank(
   Ranking {
     rows: with_places(tallies),
     withdrawn: entrants.filter(entrant => withdrawn.has(entrant)),
+  }
+}
+
+spec fn tallies_of(ranked: Ranking) -> [Tally] { ranked.rows.map(row => row.tally) }
+
+// `later` has no row for `entrant`, and has the others' scores, totals and order as they were.
+pub spec fn drops_only(later: Ranking, earlier: Ranking, entrant: EntrantId) -> Bool {
+  tallies_of(later) == tallies_of(earlier).filter(tally => tally.entrant != entrant)
+}
+
+pub proof fn one_more_withdrawn(
+  counted: [Entry],
+  judge_count: Size,
+  entrant_count: Size,
+  earlier: [EntrantId],
+  later: [EntrantId],
+  entrant: EntrantId,
+) {
+  require every other: EntrantId { later.has(other) == (earlier.has(other) or other == entrant) }
+  claim drops_only(
+    rank(counted, judge_count, entrant_count, later),
+    rank(counted, judge_count, entrant_count, earlier),
+    entrant,
+  )
+
+  without_one_more(sorted_tallies(counted, judge_count, entrant_count), earlier, later, entrant)
+}
+
+proof fn without_one_more(
+  tallies: [Tally],
+  earlier: [EntrantId],
+  later: [EntrantId],
+  entrant: EntrantId,
+) {
+  require every other: EntrantId { later.has(other) == (earlier.has(other) or other == entrant) }
+  decreases tallies.size
+  claim without(tallies, later)
+    == without(tallies, earlier).filter(tally => tally.entrant != entrant)
+
+  if tallies.size > 0 {
+    without_one_more(tallies[..tallies.size - 1], earlier, later, entrant)
   }
 }

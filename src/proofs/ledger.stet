@@ -236,3 +236,26 @@ proof fn signed_card_has_no_flaw(held: Ledger, cut: [Size], judge: TabletId) {
     prove not flaws.blanks.has(entrant) and not flaws.conflicts.has(entrant)
   }
 }
+
+proof fn withdrawal_is_all_that_is_new(earlier: Ledger, later: Ledger, made: Withdrawal) {
+  require has_taken(later, earlier, made)
+
+  spec was = included(earlier.logs, earlier.vector())
+  spec now = included(later.logs, later.vector())
+  claim every change: Edit {
+    now.has(change) == (was.has(change) or change == :withdrawal(made))
+  }
+
+  claim entries_in(now) == entries_in(was)
+  claim every entrant: EntrantId {
+    withdrawn_in(now).has(entrant) == (withdrawn_in(was).has(entrant) or entrant == made.entrant)
+  }
+
+  same_entries_included(earlier.logs, later.logs, earlier.vector(), later.vector())
+  prove every change: Edit {
+    now.has(change) == (was.has(change) or change == :withdrawal(made))
+  } by {
+    cut_fixes_what_counts(earlier, earlier.vector(), change)
+    cut_fixes_what_counts(later, later.vector(), change)
+  }
+}
