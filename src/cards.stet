@@ -1,7 +1,7 @@
 // A judge's card is their scores for the entrants who aren't withdrawn, whoever entered them. This
 // says how a card stands in a given set of edits.
 import ./conflicts
-import ./edits { Edit, EntrantId, Entry, Signature, TabletId, entries_in, withdrawn_in }
+import ./edits { Edit, EntrantId, Entry, Signature, TabletId, Withdrawal, entries_in, withdrawn_in }
 import ./ranking { edits_to }
 
 // What stops a card from being signed. The entrants are in the order that they were listed.
@@ -118,4 +118,37 @@ pub fn cards_in(counted: [Edit], judge_count: Size, entrant_count: Size) -> List
     )
     Card { judge, signature, uncovered, flaws: flaws_of(judge, entries, entrant_count, withdrawn) }
   })
+}
+
+pub proof fn stays_signed(
+  was: [Edit],
+  now: [Edit],
+  made: Withdrawal,
+  judge_count: Size,
+  entrant_count: Size,
+  judge: TabletId,
+) {
+  require every change: Edit {
+    now.has(change) == (was.has(change) or change == :withdrawal(made))
+  }
+
+  require entries_in(now) == entries_in(was)
+  require every a in was {
+    every b in was {
+      if a.author() == b.author() and a.position() == b.position() { a == b }
+    }
+  }
+
+  require judge < judge_count, cards_in(was, judge_count, entrant_count)[judge].is_signed()
+  claim cards_in(now, judge_count, entrant_count)[judge].is_signed()
+  claim cards_in(now, judge_count, entrant_count)[judge].signature
+    == cards_in(was, judge_count, entrant_count)[judge].signature
+
+  earlier = cards_in(was, judge_count, entrant_count)[judge]
+  later = cards_in(now, judge_count, entrant_count)[judge]
+  prove later.signature == earlier.signature
+  prove every entrant in withdrawn_in(was) { withdrawn_in(now).has(entrant) }
+  prove every entry in later.uncovered { earlier.uncovered.has(entry) }
+  prove every entrant in later.flaws.blanks { earlier.flaws.blanks.has(entrant) }
+  prove every entrant in later.flaws.conflicts { earlier.flaws.conflicts.has(entrant) }
 }

@@ -345,6 +345,29 @@ pub proof fn withdrawal_changes_nobody_else(earlier: Ledger, later: Ledger, made
   )
 }
 
+// A signed card stays signed, with the same signature.
+pub proof fn withdrawal_unsigns_no_card(
+  earlier: Ledger,
+  later: Ledger,
+  made: Withdrawal,
+  judge: TabletId,
+) {
+  require has_taken(later, earlier, made), judge < earlier.logs.size
+  require earlier.cards_at(earlier.vector())[judge].is_signed()
+  claim later.cards_at(later.vector())[judge].is_signed()
+  claim later.cards_at(later.vector())[judge].signature
+    == earlier.cards_at(earlier.vector())[judge].signature
+
+  withdrawal_is_all_that_is_new(earlier, later, made)
+  was = cuts.edits_within(earlier.logs, earlier.vector())
+  now = cuts.edits_within(later.logs, later.vector())
+  prove every change in was { is_held(:edited(change), earlier.logs, earlier.seals) } by {
+    cut_fixes_what_counts(earlier, earlier.vector(), change)
+  }
+
+  cards.stays_signed(was, now, made, earlier.logs.size, earlier.entrant_count, judge)
+}
+
 // With the claims on a Tablet, this says that a restart gives the same ledger back.
 pub proof fn same_records_same_ledger(a: Ledger, b: Ledger) {
   require a.added == b.added, a.logs.size == b.logs.size
