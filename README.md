@@ -3,7 +3,7 @@
 Simulated judging tablets that sync offline score edits by version vector, and seal rankings at a
 named cut that later edits can never change. They run over a network that loses, delays and repeats
 messages, and they crash and restart from what they've saved. Judges can sign their cards, so that
-the head judge can certify a result that each of them has seen.
+the head judge can certify a result that each of them has seen. She can also withdraw an entrant.
 
     stet build                                   # writes tmp/main
     tmp/main play examples/final.txt             # follows a script
@@ -14,7 +14,7 @@ the head judge can certify a result that each of them has seen.
 
 The same script and `--seed` always give the same output. The exit code is 1 if a random run's
 audit finds an edit or a seal that differs, is lost or never arrives. It's 2 if the arguments or the
-script can't be read. A refused seal or signature is ordinary output.
+script can't be read. A refused seal, signature or withdrawal is ordinary output.
 These lines are from [examples/final.out](examples/final.out), where `bo#2` is bo's second edit:
 
     hana refuses to seal final: it lacks bo#1 to bo#2
@@ -41,6 +41,7 @@ A mark that changes the text's direction is refused anywhere before a comment's 
 |-|-|
 | `score TABLET ENTRANT POINTS [for JUDGE]` | Sets the tablet's own judge's score, or another's |
 | `sign TABLET` | Signs its own judge's card, as that tablet holds it |
+| `withdraw TABLET ENTRANT` | Takes the entrant out of the contest, for good |
 | `seal TABLET NAME [TABLET=COUNT...]` | Seals that cut, where a tablet that's left out counts 0. With no counts, the cut is all that the tablet holds |
 | `certify TABLET NAME [TABLET=COUNT...]` | Does what `seal` does, but only if every card is signed in the cut |
 | `show TABLET [SEAL]` | Prints a sealed ranking, or the current standings |
@@ -88,6 +89,12 @@ For example:
       bo must sign again: bo#3 doesn't cover hana#5, bo#4; conflict over Ada
       cy has not signed; no score for Ada, Ben
 
+**Withdrawing.** Only the head judge's tablet withdraws an entrant, and only once. A withdrawal is an
+edit too, so it counts in a tablet's standings once it has arrived, and in a seal only if it's in
+that seal's cut. Where it counts, `show` places the others among themselves and ends with a line like
+`withdrawn: Ben, Cleo`. The entrant's scores are then on no card, so none is a blank or a conflict,
+or makes a judge sign again. They can still be entered, and they all stay in `log`.
+
 src/tablet.stet is the node, which is built on ledger, journal, cuts, cards, ranking and conflicts.
 The simulation is in src/network.stet and src/venue.stet, and src/agreement.stet has the proofs that
 span tablets and crashes.
@@ -107,7 +114,7 @@ if it's a restart that undoes it. A change that lasts may be reported some steps
 With `random --signing`, once a round is sealed the judges finish and sign their cards, and the head
 judge tries to certify, amid the same faults. After the closing sync she tries once more, every judge
 finishes and signs, and she certifies `final`. Those last steps are beyond `--steps`, and come before
-the closing audit. Signatures are audited like other edits.
+the closing audit. Signatures are audited like other edits. `random` never withdraws an entrant.
 
 ## Limits
 
@@ -121,8 +128,8 @@ the closing audit. Signatures are audited like other edits.
 
 ## What's proved
 
-These hold for any number of tablets, after any series of scores, signatures, seals, splits, crashes
-and restarts, whichever messages are lost, delayed or repeated. The numbers are the rules in NOTES.md.
+These hold for any number of tablets, after any series of scores, signatures, withdrawals, seals,
+splits, crashes and restarts, whichever messages are lost, delayed or repeated. The numbers are the rules in NOTES.md.
 
 - **A sealed ranking never changes (1).** Once a tablet holds it, it holds the same one whenever
   it's running, whatever arrives and however often it crashes, even partway through a save.
@@ -132,12 +139,13 @@ and restarts, whichever messages are lost, delayed or repeated. The numbers are 
   in the cut, and none of them depends on one outside it. No tablet holds a seal with anything
   missing. A refusal gives a true reason and changes nothing. Its list of what's missing has every
   absent edit, every edit outside the cut that a held one in it depends on, and no others.
-- **Ranking (4).** A sealed ranking counts the edits in its cut and no others. It lists each entrant
-  once, best first, with a total that's the sum of their winning scores. Ties share a place, and
-  are in the order that the entrants were listed.
-- **Conflicts (5).** A score has a winner exactly when the cut has an edit to it. Of the edits
-  that nothing in the cut replaced, the first in the order above wins, and each other is kept once
-  as a loser. Tablets that hold a cut's edits agree on all this, even if it isn't sealed.
+- **Ranking (4).** A sealed ranking counts the edits in its cut and no others. It names as withdrawn
+  just those whom the cut withdraws. It lists each other entrant once, best first, with a total
+  that's the sum of their winning scores. Ties share a place, and are in the order that the entrants
+  were listed.
+- **Conflicts (5).** A score in a ranking has a winner exactly when the cut has an edit to it. Of the
+  edits that nothing in the cut replaced, the first in the order above wins, and each other is kept
+  once as a loser. Tablets that hold a cut's edits agree on all this, even if it isn't sealed.
 - **Nothing confirmed is lost (6).** An edit or a seal is saved before it's confirmed or sent. A
   running tablet holds exactly what it has saved, each edit and seal once, so a restart gives the
   same ledger back. Replaying a journal never panics.
@@ -150,7 +158,8 @@ and restarts, whichever messages are lost, delayed or repeated. The numbers are 
 - **Signing.** A tablet signs exactly when its judge's column of its standings has no blank and no
   conflict. A refusal gives just those entrants, and changes nothing.
 - **Cards.** A card has its judge's latest signature in the cut, every edit to it there that the
-  signature hadn't seen, and no others. Its blanks and conflicts are the ranking's.
+  signature hadn't seen, and no others. Its blanks and conflicts are the ranking's. An edit to a
+  withdrawn entrant's score isn't an edit to the card.
 - **Certifying (9).** A tablet certifies exactly when it would seal and every card is signed, with
   no blank and no conflict. That's checked on every call. Each certified score is the one that its
   judge's own tablet showed at their latest signature in the cut. A refusal for signatures comes
@@ -159,6 +168,13 @@ and restarts, whichever messages are lost, delayed or repeated. The numbers are 
   times, have the same cards for it.
 - **Signing changes no ranking (11).** Making or taking a signature leaves a tablet's standings, and
   its ranking at every cut, as they were.
+- **Only the head judge withdraws (12).** A tablet withdraws an entrant exactly when it's hers and
+  holds no withdrawal of them. A refusal gives the first true reason, and changes nothing. No tablet
+  holds a withdrawal that hers hasn't saved.
+- **A withdrawal changes nobody else (13).** Making or taking one removes that entrant's row from a
+  tablet's standings, and leaves the others' scores, totals and order as they were.
+- **A withdrawal unsigns no card (14).** A card that's signed in all that a tablet holds is still
+  signed, with the same signature, once the tablet has made or taken a withdrawal.
 - `show` takes its cut and its ranking from the seal that was asked for, and `cards` its cards. The
   program exits with 1 exactly when a random run has reported a breach.
 - Without `--quick`, a random run never uses the lighter audit. With or without it, a run passes only
@@ -182,7 +198,7 @@ and restarts, whichever messages are lost, delayed or repeated. The numbers are 
   tablets that are cut off from the head judge's, or while hers is down.
 - All that's printed, including that every gap, conflict and losing value appears, and that a seal
   and its cards are printed the same on every tablet after every step.
-- The order of a card's uncovered edits, blanks and conflicts.
+- The order of a card's uncovered edits, blanks and conflicts, and of a ranking's withdrawn entrants.
 - That a card whose signature covers all its edits never has a blank or a conflict, so that
   `certify` is never refused for those alone.
 - That `random --signing` has results both certified and refused, and that `sign`, `cards` and
