@@ -120,6 +120,7 @@ pub fn cards_in(counted: [Edit], judge_count: Size, entrant_count: Size) -> List
   })
 }
 
+// One more withdrawal leaves a signed card signed, among edits that each have their own number.
 pub proof fn stays_signed(
   was: [Edit],
   now: [Edit],
@@ -148,6 +149,8 @@ pub proof fn stays_signed(
   later = cards_in(now, judge_count, entrant_count)[judge]
   prove later.signature == earlier.signature
   prove every entrant in withdrawn_in(was) { withdrawn_in(now).has(entrant) }
+
+  // So the card has no new uncovered edit, blank or conflict.
   prove every entry in later.uncovered { earlier.uncovered.has(entry) }
   prove every entrant in later.flaws.blanks { earlier.flaws.blanks.has(entrant) }
   prove every entrant in later.flaws.conflicts { earlier.flaws.conflicts.has(entrant) }

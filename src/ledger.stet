@@ -246,7 +246,6 @@ pub proof fn signed_card_is_as_signed(held: Ledger, cut: [Size], judge: TabletId
 
   signature = held.cards_at(cut)[judge].signature else return
   prove included(held.logs, cut).has(:signature(signature))
-  prove every author in 0..cut.size { signature.seen[author] <= cut[author] }
   same_edits_included(held.logs, signer.logs, signature.seen)
   prove every entrant in 0..held.entrant_count {
     if not withdrawn_in(included(held.logs, cut)).has(entrant) {
@@ -259,6 +258,7 @@ pub proof fn signed_card_is_as_signed(held: Ledger, cut: [Size], judge: TabletId
     }
   }
 
+  // The cut has each withdrawal that the signer had seen, so it ranks nobody they weren't shown.
   stays_withdrawn(held, signature.seen, cut)
   signed_card_has_no_flaw(held, cut, judge)
   prove included(signer.logs, signer.vector()) == included(held.logs, signature.seen)
@@ -271,12 +271,6 @@ pub proof fn signed_card_is_as_signed(held: Ledger, cut: [Size], judge: TabletId
   prove every row in held.ranking_at(cut).rows {
     row.tally.entrant < held.entrant_count
       and not withdrawn_in(included(held.logs, cut)).has(row.tally.entrant)
-  }
-
-  prove every entrant in 0..held.entrant_count {
-    if not withdrawn_in(included(held.logs, cut)).has(entrant) {
-      signer.ranking_at(signer.vector()).rows.any(was => was.tally.entrant == entrant)
-    }
   }
 
   prove every row in held.ranking_at(cut).rows {

@@ -61,14 +61,6 @@ spec fn without(tallies: [Tally], withdrawn: [EntrantId]) -> [Tally] {
   tallies.filter(tally => not withdrawn.has(tally.entrant))
 }
 
-proof fn rest_stay_in_order(tallies: [Tally], withdrawn: [EntrantId]) {
-  require is_best_first(tallies)
-  decreases tallies.size
-  claim is_best_first(without(tallies, withdrawn))
-
-  if tallies.size > 0 { rest_stay_in_order(tallies[..tallies.size - 1], withdrawn) }
-}
-
 fn with_places(tallies: [Tally]) -> List<Row> {
   proved require is_best_first(tallies)
   claim result.size == tallies.size and every i, row in result { row.tally == tallies[i] }
@@ -143,7 +135,6 @@ pub fn rank(
     == without(sorted_tallies(counted, judge_count, entrant_count), withdrawn)
 
   var tallies = sorted_tallies(counted, judge_count, entrant_count)
-  proof rest_stay_in_order(tallies, withdrawn)
   tallies.retain(tally => not withdrawn.has(tally.entrant))
   entrants = List.filled_by(entrant_count, entrant => EntrantId(entrant))
   Ranking {
