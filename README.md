@@ -129,7 +129,8 @@ the closing audit. Signatures are audited like other edits. `random` never withd
 ## What's proved
 
 These hold for any number of tablets, after any series of scores, signatures, withdrawals, seals,
-splits, crashes and restarts, whichever messages are lost, delayed or repeated. The numbers are the rules in NOTES.md.
+splits, crashes and restarts, whichever messages are lost, delayed or repeated. The numbers are the
+rules in NOTES.md.
 
 - **A sealed ranking never changes (1).** Once a tablet holds it, it holds the same one whenever
   it's running, whatever arrives and however often it crashes, even partway through a save.
@@ -147,47 +148,50 @@ splits, crashes and restarts, whichever messages are lost, delayed or repeated. 
   edits that nothing in the cut replaced, the first in the order above wins, and each other is kept
   once as a loser. Tablets that hold a cut's edits agree on all this, even if it isn't sealed.
 - **Nothing confirmed is lost (6).** An edit or a seal is saved before it's confirmed or sent. A
-  running tablet holds exactly what it has saved, each edit and seal once, so a restart gives the
-  same ledger back. Replaying a journal never panics.
-- **Each reply brings a tablet closer (6).** While it's running, a tablet asks each peer in turn, and
-  a peer replies with all that it lacks. If it lacks anything, it takes at least one record from
-  that reply.
+  running tablet holds exactly what it has saved, each edit and seal once, so a restart brings back
+  just what it held. Reading back what was saved never panics.
+- **Syncing can't get stuck (6).** A running tablet asks each of the others in turn, and they reply
+  with all that they hold and it lacked when it asked. If nothing has been added to it since then, it
+  takes at least one edit or seal from such a reply. A late or repeated reply may bring nothing new.
 - **In sync (8).** When a wait for `sync` ends in sync, every running tablet that's in contact with
-  the head judge's holds exactly the edits and seals that hers does, if hers is running. That `sync`
-  prints that verdict, and names all the other tablets, is only tested.
-- **Signing.** A tablet signs exactly when its judge's column of its standings has no blank and no
-  conflict. A refusal gives just those entrants, and changes nothing.
-- **Cards.** A card has its judge's latest signature in the cut, every edit to it there that the
-  signature hadn't seen, and no others. Its blanks and conflicts are the ranking's. An edit to a
+  the head judge's holds exactly the edits and seals that hers does, if hers is running. Which tablets
+  are in contact after `split` and `join`, and that `sync` names all the others, are only tested.
+- **Signing.** A tablet never signs while its judge's column of its standings has a blank or a
+  conflict. A refusal names each such entrant and nobody else in the standings, and changes nothing.
+  That nothing else stops it signing, such as a withdrawn entrant's blank, is only tested.
+- **Cards.** A card gives its judge's latest signature in the cut, and just those edits to the card
+  in the cut that the signature hadn't seen. Its blanks and conflicts are the ranking's. An edit to a
   withdrawn entrant's score isn't an edit to the card.
-- **Certifying (9).** A tablet certifies exactly when it would seal and every card is signed, with
-  no blank and no conflict. That's checked on every call. Each certified score is the one that its
-  judge's own tablet showed at their latest signature in the cut. A refusal for signatures comes
-  only where `seal` would go ahead, gives just the cards that aren't signed, and changes nothing.
+- **Certifying (9).** A tablet certifies exactly when it would seal and every card counts as signed.
+  If a judge has a signature in the cut, their certified scores have no blank and no conflict, and
+  are those that their own tablet showed at the latest one. A refusal for signatures comes only where
+  `seal` would go ahead, gives just the cards that don't count as signed, and changes nothing.
+  Which cards count as signed is otherwise only tested, here and in rule 14. So it's only tested that
+  `certify` refuses when a judge has never signed.
 - **A seal's cards never change (10).** Any two tablets that hold a seal of one name, at any two
   times, have the same cards for it.
-- **Signing changes no ranking (11).** Making or taking a signature leaves a tablet's standings, and
-  its ranking at every cut, as they were.
-- **Only the head judge withdraws (12).** A tablet withdraws an entrant exactly when it's hers and
-  holds no withdrawal of them. A refusal gives the first true reason, and changes nothing. No tablet
-  holds a withdrawal that hers hasn't saved.
-- **A withdrawal changes nobody else (13).** Making or taking one removes that entrant's row from a
-  tablet's standings, and leaves the others' scores, totals and order as they were.
+- **Signing changes no ranking (11).** Making or receiving a signature leaves a tablet's standings,
+  and its ranking at every cut, as they were.
+- **Only the head judge withdraws (12).** A tablet withdraws an entrant exactly when it's the head
+  judge's and hasn't withdrawn them already. A refusal gives the first of those two that fails, and
+  changes nothing. No tablet holds a withdrawal that hers hasn't saved.
+- **A withdrawal changes nobody else (13).** Making or receiving one removes that entrant's row from
+  a tablet's standings, and leaves the others' scores, totals and order as they were.
 - **A withdrawal unsigns no card (14).** A card that's signed in all that a tablet holds is still
-  signed, with the same signature, once the tablet has made or taken a withdrawal.
-- `show` takes its cut and its ranking from the seal that was asked for, and `cards` its cards. The
-  program exits with 1 exactly when a random run has reported a breach.
+  signed, with the same signature, once the tablet has made or received a withdrawal.
+- When they're given a seal's name, `show` uses that seal's cut and ranking, and `cards` its cards.
+- The program exits with 1 exactly when a random run has reported a broken rule.
 - Without `--quick`, a random run never uses the lighter audit. With or without it, a run passes only
-  if the full audit passes for every tablet at the end. That the option reaches the run, that the
-  audit is given each tablet's own records, and what it notices in them, are only tested.
+  if the full audit passes for every tablet at the end. Reading the `--quick` option, giving the
+  audit each tablet's own records, and what it notices in them, are only tested.
 
 ## Where the proofs stop
 
 - They're about the simulation, in which a saved record is never torn or lost, and a message is
   never forged or altered. A real disk or network would have to keep those promises.
-- They're about calls that return. Apart from replaying a journal, they don't rule out a panic, and
-  they don't cover running out of memory. Indexes and sums that the compiler couldn't prove safe
-  are checked at run time. So is a tablet's being able to add its own new record.
+- They're about calls that return. Apart from reading back what was saved, they don't rule out a
+  panic, and they don't cover running out of memory. Indexes and sums that the compiler couldn't
+  prove safe are checked at run time. So is a tablet's being able to add its own new record.
 - They end at the values that are put into words, and don't cover the words.
 - To them, two names are the same only if they match byte for byte.
 
