@@ -79,3 +79,72 @@ Each of these slips, made in a scratch copy, left all 207 claims proved. The tes
 
 Also, "each reply brings a tablet closer" is proved only for a reply to the tablet's current vector.
 A late or repeated reply may bring nothing. The next commit corrects README.md on all four.
+
+## 2027-01-06, a second review, at 882253e
+
+One small bug, in speed. None was found in the tablets' rules. The code hasn't changed since the
+review above, so its bug is still open.
+
+### Bug: a large contest takes a minute or two if its accents are typed two ways
+
+    python3 -c 'import unicodedata as u
+    J = [f"j{i}" for i in range(10)]
+    E = [f"Jos\xe9-Garc\xeda-{i}" for i in range(10000)]
+    print("judges", *J)
+    print("entrants", *(u.normalize("NFD", e) for e in E))
+    for e in E:
+      for j in J: print("score", j, e, 5)
+    print("sync\nseal j0 final\nshow j0 final")' | tmp/main play - > /dev/null
+
+- **Right answer:** it takes about 4 s, as it does with `NFC` for the `NFD`. NOTES.md makes those the
+  same names, and a list of entrants may well come from another program than the scores.
+- **What it did:** it took 66 s. With names like `Nguyễn-Thị-Phương-1`, on a busy machine, it took
+  127 s against 4 s, for the same ranking.
+
+It takes a very large field with many accented names, so it should be rare. With 50,000 scores,
+5,000 such entrants take 17 s against 1.4 s, and 1,000 take 4 s against 0.8 s.
+
+### For the owner to decide
+
+1. **A right-to-left name can put a row's numbers under the wrong headings.** With
+   `judges hana bo` and `entrants דנה Ben`, give דנה a 9 and a 7, and Ben a 5 and a 6, and then `sync`
+   and `show hana`. The bytes are right, but a viewer that follows Unicode's rules of direction
+   reverses the rest of her row, so that her total of 16 reads as 9. This is FriBidi's left-to-right
+   layout, with `XXX` for her name. It wasn't tried in a real terminal.
+
+       place  entrant  total  hana  bo
+           1  7   9     16         XXX
+           2  Ben         11     5   6
+
+   Should the table keep such a name from moving its neighbors?
+2. **Some names that look different are one name.** The flag emoji of England and Scotland differ
+   only in characters that count as invisible. Listing both as entrants is refused as "listed twice".
+   If only England is listed, a `score` or a `withdraw` for Scotland goes to England. In this bash
+   script, the second seal is refused, and `show` gives England's heat, under England's name:
+
+       eng=$'\U1F3F4\UE0067\UE0062\UE0065\UE006E\UE0067\UE007F'
+       sco=$'\U1F3F4\UE0067\UE0062\UE0073\UE0063\UE0074\UE007F'
+       printf '%s\n' 'judges hana' 'entrants Ada Ben' 'score hana Ada 1' "seal hana heat$eng" \
+         'score hana Ben 9' "seal hana heat$sco" "show hana heat$sco" | tmp/main play -
+
+   Should such characters count where they change what's seen?
+3. **Sealing or showing after each entrant is slow in a large contest.** Ten judges, 1,000 entrants
+   and 50,000 scores take 0.3 s with a `sync` after each entrant. They take 37 s with a `seal` after
+   each `sync`, or 36 s with a `show`. Should that be quicker, or be among README.md's limits?
+
+### What was tried
+
+- The tickets' promises that old behavior stays, against builds from before withdrawing (486bcfb)
+  and, without `--signing`, before signing (d55c3d0). 1,500 random runs and 150 replayed scripts
+  matched byte for byte, with 1 to 25 judges, 1 to 30 entrants and 0 to 900 steps.
+- In those runs, `--quick` printed the same lines, and no audit failed. Each signing script certified
+  `final`. Adding a refused `withdraw` and `certify` after each step changed nothing else.
+- Lopsided contests: 50,000 edits to one score from ten tablets (6 s), and 10,000 scores that are all
+  in conflict. No `sign`, `cards` or `certify` that was timed took longer than `show`.
+- A tablet that crashed in 450 saves while catching up, and ended with all 50,000 edits.
+  `wait 10000000` with ten judges (13 s).
+- A full disk or a closed output (a message, and exit code 101). A closed input, a folder, UTF-16 and
+  a missing file whose name isn't UTF-8 (exit code 2). Repeated and malformed options, and negative
+  seeds.
+- A score in flight when its tablet crashes, a conflict between equal points, a second `network`
+  line, and `crash … saving 3` before a save of one record, which crashes after saving it.
