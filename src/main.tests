@@ -306,6 +306,39 @@ test "a comment is a whole line, or follows a # that stands alone" with scenario
   })
 }
 
+test "a stray carriage return is refused, and nothing is played" with scenarios {
+  (lines, line_number) = each(
+    ("\nscore hana Ada 5\n# late slip\rscore hana Ben 9\nseal hana final\nshow hana final", 4),
+    ("\rsync\nshow hana", 2),
+  )
+  with_tool(() => {
+    expect run_command("play -", input: "judges hana\nentrants Ada Ben{lines}\n") == CommandResult {
+      exit_code: 2,
+      stderr: "tablets: line {line_number}: it has an unusual line ending\n",
+    }
+  })
+}
+
+test "an unusual line ending with only spaces on one side does no harm" with scenarios {
+  expect_script(
+    [
+      "judges hana\r",
+      "entrants Ada Ben\r\r",
+      "\u{c}",
+      "# late slip\u{2028} ",
+      "\rscore hana Ben 9 # checked\r",
+      "show hana\r",
+    ],
+    [
+      "hana#1 sets hana's score for Ben to 9, having seen hana=0",
+      "standings on hana, not sealed, at hana=1",
+      "  place  entrant  total  hana",
+      "      1  Ben          9     9",
+      "      2  Ada          0     -",
+    ],
+  )
+}
+
 test "random runs, and the options that can't go together" with scenarios {
   with_tool(() => {
     summaries = run_command("random --seed 7 --runs 2 --steps 40")
