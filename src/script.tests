@@ -215,3 +215,39 @@ test "a comment changes nothing, whatever it says" (remark: Text, seed: Int) {
     expect parse(with_line(index, "{hash}{said}\n{line}")) == plain
   }
 }
+
+const unusual_endings: List<Text> = ["\r", "\u{b}", "\u{c}", "\u{85}", "\u{2028}", "\u{2029}"]
+
+// Up to two spaces of any kind, which include the unusual line endings.
+fn any_padding(edit rng: random.Rng) -> Text {
+  choices = unusual_endings + [" ", "\t", "\u{a0}", "\u{3000}"]
+  List.filled_by(rng.below(3), _ => pick(choices, edit rng)).join("")
+}
+
+test "no step is lost to a line ending" (seed: Int) {
+  var rng = random.new(seed)
+  for index, line in every_form {
+    earlier = every_form[..index].map(step => step + pick(["\n", "\r\n"], edit rng)).join("")
+    for ending in unusual_endings {
+      for first in ["#", "# slip", "{line} # slip", line] {
+        gap = any_padding(edit rng) + ending + any_padding(edit rng)
+        expect mistake_in("{earlier}{first}{gap}{pick(every_form, edit rng)}\n")
+          == "{index + 1}: it has an unusual line ending"
+      }
+    }
+  }
+}
+
+test "a line ending with only spaces on one side isn't a mistake in itself" (seed: Int) {
+  var rng = random.new(seed)
+  plain = parse(every_form.join("\n"))
+  for index, line in every_form {
+    start = pick(["\r", "\u{c}", " \r\u{a0}\r "], edit rng)
+    expect parse(with_line(index, "{start}{line} # slip{any_padding(edit rng)}")) == plain
+    expect parse(with_line(index, "{line}{start}")) == plain
+    for ending in ["\u{b}", "\u{85}", "\u{2028}", "\u{2029}"] {
+      expect mistake_in(with_line(index, pick([ending + line, line + ending], edit rng)))
+        == "{index + 1}: it has a character that can't be shown"
+    }
+  }
+}
