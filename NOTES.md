@@ -23,6 +23,7 @@ None.
 12. Only the head judge's tablet withdraws an entrant.
 13. A withdrawal never changes the other entrants' scores, totals or order.
 14. A withdrawal never makes a signed card unsigned.
+15. No step is lost to a line ending.
 
 ## Other rules
 - A score is one judge's points for one entrant, and any tablet may edit it.
@@ -39,6 +40,10 @@ None.
   characters, or in how an accent is typed, are one name, printed as first typed.
 - A change of case, or a look-alike letter, makes another name.
 - A mark that changes the text's direction is refused before a `#`, although it's invisible.
+- Beside an unusual line ending, another line ending counts as a space, and an invisible character
+  such as U+200B doesn't.
+- At either end of a line, a carriage return or a form feed is a space. The other unusual line endings
+  are refused there as characters that can't be shown, unless they're in a comment.
 - A whole script is read before any of it is played, so a mistake in it means no output.
 - Sealing a name again is refused even at the same cut. A refusal leaves a new name free.
 - A later seal's cut needn't include an earlier one's, and a cut may be empty.

@@ -37,6 +37,9 @@ alone. Any other word that starts with `#`, such as `#12`, is a mistake, and not
 Invisible characters make no difference to this. A `#` inside a word, as in `round#2`, is part of it.
 A mark that changes the text's direction is refused anywhere before a comment's `#`.
 
+A line ends at a line feed. It's a mistake, even in a comment, if a line has something other than
+spaces on both sides of a carriage return, vertical tab, form feed, U+0085, U+2028 or U+2029.
+
 | Step | What it does |
 |-|-|
 | `score TABLET ENTRANT POINTS [for JUDGE]` | Sets the tablet's own judge's score, or another's |
@@ -208,7 +211,8 @@ rules in NOTES.md.
 - That `random --signing` has results both certified and refused, and that `sign`, `cards` and
   `certify` take not much longer than `show` with ten judges, 1,000 entrants and 50,000 edits.
 - That a name is recognized however its accents are typed, and with invisible characters in it.
-- That no word of a script is ignored unless it's in a comment (7).
+- That no word of a script is ignored unless it's in a comment (7), and that no step is lost to a
+  line ending (15).
 - Reading scripts and options, passing each step on to the right tablet, asking it to certify and not
   just to seal, and how often the network loses, delays and repeats.
 - That `random` audits a tablet after each step, that `--quick` plays the same contests, and that the

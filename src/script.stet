@@ -55,6 +55,7 @@ pub fn parse(text: Str) -> Script {
   lines = text.trim_prefix("\u{feff}").lines()
   for index, line in lines {
     {
+      if has_inner_line_ending(line) { fail Invalid { message: "it has an unusual line ending" } }
       words = words_before_comment(line)
       if words.is_empty() { continue }
       if words.any(word => word.chars.any(c => c.is_unsafe_to_print())) {
@@ -103,7 +104,13 @@ fn with_first_spelling(take step: Step, edit by_appearance: Map<Text, Text>) -> 
   }
 }
 
-// Any kind of space ends a word. An unusual line ending doesn't, so that it's refused.
+// An editor may show such a line as two, and the second would be read as more of the first.
+fn has_inner_line_ending(line: Str) -> Bool {
+  unicode.trim(line).chars
+    .any(c => c is '\r' | '\u{b}' | '\u{c}' | '\u{85}' | '\u{2028}' | '\u{2029}')
+}
+
+// Any kind of space ends a word. The rarer line endings don't, so that they're refused.
 fn is_separator(c: Char) -> Bool {
   c is '\t' | '\r' | '\u{c}' or (c.is_space() and not c.is_unsafe_to_print())
 }

@@ -52,7 +52,9 @@ test mistake_in {
   "judges bo bo"                   => "1: bo is listed twice"
   "judges b=o"                     => "1: the name b=o can't have an = in it"
   "judges b\u{1b}o"                => "1: it has a character that can't be shown"
-  "judges bo\u{2028}cy"            => "1: it has a character that can't be shown"
+  "judges bo\u{2028}cy"            => "1: it has an unusual line ending"
+  "judges bo\u{2028}"              => "1: it has a character that can't be shown"
+  "judges bo\r\u{200b}"            => "1: it has an unusual line ending"
   "judges \u{202e} bo"             => "1: it has a character that can't be shown"
   "judges bo \u{202e}# yc"         => "1: it has a character that can't be shown"
   header + "dance"                 => "4: dance isn't a step"
@@ -207,7 +209,8 @@ test "no word is ignored unless it's in a comment" (seed: Int) {
 test "a comment changes nothing, whatever it says" (remark: Text, seed: Int) {
   var rng = random.new(seed)
   plain = parse(every_form.join("\n"))
-  said = remark.replace("\n", " ")
+  var said = remark.replace("\n", " ")
+  for ending in unusual_endings { said = said.replace(ending, " ") }
   for index, line in every_form {
     hash = disguised("#", edit rng) + pick(["", "", "\u{200f}"], edit rng)
     expect parse(with_line(index, line + hash)) == plain
