@@ -677,6 +677,7 @@ test "certify gives seal's refusals first, and looks only at its cut" with scena
       "hana refuses to seal final: not every card is signed",
       "  bo must sign again: bo#2 doesn't cover bo#3",
       "hana seals final at hana=2 bo=2",
+      "  left out: bo#3 sets bo's score for Ada to 8, having seen hana=2 bo=2",
       "hana refuses to seal final: it's already sealed at hana=2 bo=2",
       "final on hana, sealed at hana=2 bo=2",
       "  place  entrant  total  hana  bo",
@@ -1107,6 +1108,88 @@ test "a withdrawn entrant's winning and losing scores stay in the log" with scen
       "  bo#1 sets bo's score for Ada to 6, having seen hana=0 bo=0 cy=0",
       "  cy#1 sets bo's score for Ada to 7, having seen hana=0 bo=0 cy=0",
       "  hana#1 withdraws Ada, having seen hana=0 bo=1 cy=1",
+    ],
+  )
+}
+
+test "certify names the withdrawal and the correction that its cut leaves out" with scenarios {
+  expect_script(
+    [
+      "judges hana bo",
+      "entrants Ada Ben",
+      "score hana Ada 9",
+      "score hana Ben 1",
+      "sign hana",
+      "score bo Ada 9",
+      "score bo Ben 1",
+      "sign bo",
+      "wait 20",
+      "score bo Ben 90",
+      "sign bo",
+      "wait 20",
+      "withdraw hana Ada",
+      "split bo",
+      "score bo Ben 2",
+      "certify hana final hana=3 bo=3",
+      "seal hana plain hana=3 bo=3",
+      "show hana final",
+    ],
+    [
+      "hana#1 sets hana's score for Ada to 9, having seen hana=0 bo=0",
+      "hana#2 sets hana's score for Ben to 1, having seen hana=1 bo=0",
+      "hana#3 signs hana's card, having seen hana=2 bo=0",
+      "bo#1 sets bo's score for Ada to 9, having seen hana=0 bo=0",
+      "bo#2 sets bo's score for Ben to 1, having seen hana=0 bo=1",
+      "bo#3 signs bo's card, having seen hana=0 bo=2",
+      "bo#4 sets bo's score for Ben to 90, having seen hana=3 bo=3",
+      "bo#5 signs bo's card, having seen hana=3 bo=4",
+      "hana#4 withdraws Ada, having seen hana=3 bo=5",
+      "bo#6 sets bo's score for Ben to 2, having seen hana=3 bo=5",
+      "hana seals final at hana=3 bo=3",
+      "  left out: hana#4 withdraws Ada, having seen hana=3 bo=5",
+      "  left out: bo#4 sets bo's score for Ben to 90, having seen hana=3 bo=3",
+      "hana seals plain at hana=3 bo=3",
+      "final on hana, sealed at hana=3 bo=3",
+      "  place  entrant  total  hana  bo",
+      "      1  Ada         18     9   9",
+      "      2  Ben          2     1   1",
+    ],
+  )
+}
+
+test "only a confirmed certify names them, even if they change nothing" with scenarios {
+  expect_script(
+    [
+      "judges hana",
+      "entrants Ada Ben",
+      "withdraw hana Ben",
+      "score hana Ada 5",
+      "sign hana",
+      "sign hana",
+      "certify hana a hana=3",
+      "score hana Ben 7",
+      "score hana Ada 6",
+      "score hana Ada 5",
+      "certify hana b hana=4",
+      "certify hana b hana=4",
+      "crash hana saving 1",
+      "certify hana c hana=4",
+    ],
+    [
+      "hana#1 withdraws Ben, having seen hana=0",
+      "hana#2 sets hana's score for Ada to 5, having seen hana=1",
+      "hana#3 signs hana's card, having seen hana=2",
+      "hana#4 signs hana's card, having seen hana=3",
+      "hana seals a at hana=3",
+      "hana#5 sets hana's score for Ben to 7, having seen hana=4",
+      "hana#6 sets hana's score for Ada to 6, having seen hana=5",
+      "hana#7 sets hana's score for Ada to 5, having seen hana=6",
+      "hana seals b at hana=4",
+      "  left out: hana#5 sets hana's score for Ben to 7, having seen hana=4",
+      "  left out: hana#6 sets hana's score for Ada to 6, having seen hana=5",
+      "  left out: hana#7 sets hana's score for Ada to 5, having seen hana=6",
+      "hana refuses to seal b: it's already sealed at hana=4",
+      "hana crashes before confirming c",
     ],
   )
 }
