@@ -24,6 +24,8 @@ None.
 13. A withdrawal never changes the other entrants' scores, totals or order.
 14. A withdrawal never makes a signed card unsigned.
 15. No step is lost to a line ending.
+16. A confirmed `certify` names every score edit and withdrawal that its tablet holds and its cut
+    leaves out, and nothing else.
 
 ## Other rules
 - A score is one judge's points for one entrant, and any tablet may edit it.

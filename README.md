@@ -46,7 +46,7 @@ spaces on both sides of a carriage return, vertical tab, form feed, U+0085, U+20
 | `sign TABLET` | Signs its own judge's card, as that tablet holds it |
 | `withdraw TABLET ENTRANT` | Takes the entrant out of the contest, for good |
 | `seal TABLET NAME [TABLET=COUNT...]` | Seals that cut, where a tablet that's left out counts 0. With no counts, the cut is all that the tablet holds |
-| `certify TABLET NAME [TABLET=COUNT...]` | Does what `seal` does, but only if every card is signed in the cut |
+| `certify TABLET NAME [TABLET=COUNT...]` | Does what `seal` does, but only if every card is signed in the cut. Then names the score edits and withdrawals that the cut leaves out |
 | `show TABLET [SEAL]` | Prints a sealed ranking, or the current standings |
 | `cards TABLET [SEAL]` | Says how each judge's card stands in a seal's cut, or in all that the tablet holds |
 | `log TABLET` | Lists the edits and seals that it holds |
@@ -91,6 +91,14 @@ For example:
     hana refuses to seal final: not every card is signed
       bo must sign again: bo#3 doesn't cover hana#5, bo#4; conflict over Ada
       cy has not signed; no score for Ada, Ben
+
+The cut alone decides what counts. But once `certify` has confirmed its seal, it names each score edit
+and withdrawal that its tablet holds outside the cut, by tablet as listed and then by number. That
+includes an edit that was replaced, gave the same points or is for a withdrawn entrant.
+
+    hana seals final at hana=3 bo=3
+      left out: hana#4 withdraws Ada, having seen hana=3 bo=5
+      left out: bo#4 sets bo's score for Ben to 90, having seen hana=3 bo=3
 
 **Withdrawing.** Only the head judge's tablet withdraws an entrant, and only once. A withdrawal is an
 edit too, so it counts in a tablet's standings once it has arrived, and in a seal only if it's in
@@ -171,6 +179,9 @@ rules in NOTES.md.
   `seal` would go ahead, gives just the cards that don't count as signed, and changes nothing.
   Which cards count as signed is otherwise only tested, here and in rule 14. So it's only tested that
   `certify` refuses when a judge has never signed.
+- **What `certify` leaves out (16).** The edits that are put into words under a confirmed `certify`
+  are just the score edits and withdrawals that its tablet holds and its cut doesn't count. Their
+  order, that each comes once, and that they're printed for `certify` and not `seal`, are only tested.
 - **A seal's cards never change (10).** Any two tablets that hold a seal of one name, at any two
   times, have the same cards for it.
 - **Signing changes no ranking (11).** Making or receiving a signature leaves a tablet's standings,

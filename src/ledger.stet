@@ -405,3 +405,20 @@ pub fn Ledger.edits_beyond(self, vector: [Size]) -> List<Edit> {
   lacked.sort_by_int(change => change.seen().sum())
   lacked
 }
+
+// The score edits and withdrawals that it holds outside the cut.
+pub fn Ledger.left_out_of(self, cut: [Size]) -> List<Edit> {
+  require cut.size == @logs.size
+  claim every change: Edit {
+    result.has(change)
+      == (is_held(:edited(change), @logs, @seals)
+        and not included(@logs, cut).has(change)
+        and change is :entry(_) | :withdrawal(_))
+  } by {
+    cut_fixes_what_counts(self, cut, change)
+  }
+
+  @edits_beyond(cut)
+    .filter(change => change is not :signature(_))
+    .sorted_by(change => (change.author(), change.position()))
+}

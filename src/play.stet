@@ -38,8 +38,7 @@ pub fn Contest.perform(edit self, step: Step) -> List<Text> {
       certifies = step is :certify(..)
       outcome = @venue.seal(on, name, cut else running.ledger.vector(), certifies)
       heading = @outcome_text(on, name, outcome)
-      :refused(:unsigned(unsigned)) = outcome else return [heading]
-      return section(heading, report.card_lines(@roster, unsigned))
+      return section(heading, @lines_under_seal(on, certifies, outcome))
     }
     :show(on, name) => {
       running = @venue.devices[on].tablet else return [@down_text(on)]
@@ -116,6 +115,21 @@ fn Contest.outcome_text(self, on: TabletId, subject: Str, outcome: Outcome) -> T
         + report.withdrawal_refusal_text(@roster, why)
     :down => @down_text(on)
     :crashed => "{tablet} crashes before confirming {subject}"
+  }
+}
+
+fn Contest.lines_under_seal(self, on: TabletId, certifies: Bool, outcome: Outcome) -> List<Text> {
+  // A confirmed `certify` puts into words what its own cut leaves out, and nothing else does.
+  claim (report.uncounted_lines called) == (certifies and outcome is :confirmed(:sealed(_)))
+  claim before report.uncounted_lines(_, named) {
+    outcome is :confirmed(:sealed(made)) and named == @ledger_of(on).left_out_of(made.cut)
+  }
+
+  match outcome {
+    :confirmed(:sealed(made)) if certifies =>
+      report.uncounted_lines(@roster, @ledger_of(on).left_out_of(made.cut))
+    :refused(:unsigned(unsigned)) => report.card_lines(@roster, unsigned)
+    else => []
   }
 }
 

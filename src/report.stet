@@ -31,6 +31,10 @@ pub fn edit_text(roster: Roster, change: Edit) -> Text {
   "{edit_name(roster, change)} {action}, having seen {vector_text(roster, change.seen())}"
 }
 
+pub fn uncounted_lines(roster: Roster, left_out: [Edit]) -> List<Text> {
+  left_out.map(change => "left out: {edit_text(roster, change)}")
+}
+
 fn span_text(roster: Roster, span: Span) -> Text {
   author = roster.judges[span.author]
   first = "{author}#{span.start + 1}"
