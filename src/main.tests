@@ -1193,3 +1193,36 @@ test "only a confirmed certify names them, even if they change nothing" with sce
     ],
   )
 }
+
+const england = "\u{1f3f4}\u{e0067}\u{e0062}\u{e0065}\u{e006e}\u{e0067}\u{e007f}"
+const scotland = "\u{1f3f4}\u{e0067}\u{e0062}\u{e0073}\u{e0063}\u{e0074}\u{e007f}"
+
+test "the flags of England and Scotland are two names" with scenarios {
+  expect_script(
+    [
+      "judges hana",
+      "entrants {england} {scotland} Ada",
+      "score hana \u{1f3f4}\u{fe0f}{scotland.trim_prefix("\u{1f3f4}")} 9",
+      "seal hana heat{england}",
+      "score hana Ada\u{e0067} 4",
+      "seal hana heat{scotland}",
+      "cards hana heat{scotland}",
+    ],
+    [
+      "hana#1 sets hana's score for {scotland} to 9, having seen hana=0",
+      "hana seals heat{england} at hana=1",
+      "hana#2 sets hana's score for Ada to 4, having seen hana=1",
+      "hana seals heat{scotland} at hana=2",
+      "cards for heat{scotland} on hana, sealed at hana=2",
+      "  hana has not signed; no score for {england}",
+    ],
+  )
+}
+
+test "a step for Scotland doesn't go to England" with scenarios {
+  step = each("withdraw hana {scotland}", "score hana {scotland} 9")
+  with_tool(() => {
+    expect run_command("play -", input: "judges hana\nentrants {england} Ben\n{step}\n")
+      == CommandResult { exit_code: 2, stderr: "tablets: line 3: {scotland} isn't an entrant\n" }
+  })
+}
