@@ -75,24 +75,34 @@ test mistake_in {
 
 // Each row is the ways to type one piece of a name. No two rows look the same.
 const pieces: List<List<Text>> = [
-  ["a"],
+  ["a", "a\u{e0067}", "a\u{200b}\u{e0067}\u{e007f}"],
   ["A"],
   ["e"],
   ["\u{e9}", "e\u{301}"],
   ["\u{1ec7}", "e\u{323}\u{302}", "e\u{302}\u{323}", "\u{ea}\u{323}", "e\u{34f}\u{323}\u{302}"],
   ["\u{d55c}", "\u{1112}\u{1161}\u{11ab}"],
   ["\u{2764}", "\u{2764}\u{fe0f}"],
+  // Tags count after a black flag, but not after a white one, or once a visible character has come.
+  ["\u{1f3f3}", "\u{1f3f3}\u{e0067}\u{e007f}"],
+  ["\u{1f3f4}", "\u{1f3f4}\u{fe0f}", "\u{1f3f4}\u{e0001}", "\u{1f3f4}\u{e001f}\u{e0080}"],
+  ["\u{1f3f4}\u{301}", "\u{1f3f4}\u{301}\u{e0067}"],
+  ["\u{1f3f4}\u{e0020}", "\u{1f3f4}\u{e0001}\u{e0020}"],
+  ["\u{1f3f4}\u{e007f}"],
+  ["\u{1f3f4}\u{e0067}", "\u{1f3f4}\u{fe0f}\u{200d}\u{e0067}"],
+  ["\u{1f3f4}\u{e0067}\u{e0062}", "\u{1f3f4}\u{e0067}\u{200b}\u{e0062}"],
+  ["\u{1f3f4}\u{e0067}\u{e007f}", "\u{1f3f4}\u{ad}\u{e0067}\u{ad}\u{e007f}"],
+  ["\u{1f3f4}\u{e0067}\u{e007f}\u{e0062}"],
 ]
 
 const invisibles: List<Text> = ["", "", "\u{200b}", "\u{200c}", "\u{200d}", "\u{ad}", "\u{feff}"]
 const spaces: List<Text> = [" ", "\t", "\u{a0}", "\u{2009}", "\u{3000}", " \u{200b} "]
 
-type Piece = Size where it < 7
+type Piece = Size where it < 16
 type Name = List<Piece> where 1 <= it.size <= 3
 
 fn pick(choices: [Text], edit rng: random.Rng) -> Text { choices[rng.below(choices.size)] }
 
-fn typed(name: Name, edit rng: random.Rng) -> Text {
+fn typed(name: [Piece], edit rng: random.Rng) -> Text {
   var text = pick(invisibles, edit rng)
   for piece in name {
     text.add(pick(pieces[piece], edit rng) + pick(invisibles, edit rng))
@@ -143,6 +153,23 @@ test "seals are the same exactly when their names look the same" (a: Name, b: Na
     parse(typed_script(outline, a, b, seed)).steps else panic("the steps were misread")
   expect again == first and shown == first
   expect (other == first) == (a == b)
+}
+
+test "names that differ in just one piece are never confused" (stem: Name, seed: Int) {
+  var rng = random.new(seed)
+  names = List.filled_by(pieces.size, piece => [Piece(piece)] + stem)
+  listed = names.map(name => typed(name, edit rng)).join(" ")
+  lines = names.map(name => {
+    again = "\u{e0067}" + typed(name, edit rng)  // A tag at the start follows no flag.
+    "score {again} {typed(name, edit rng)} 1\nseal {again} {typed(name, edit rng)}"
+  })
+
+  steps = parse("judges {listed}\nentrants {listed}\n{lines.join("\n")}").steps
+  var seal_names = Set<Text>()
+  for at in 0..names.size {
+    expect steps[2 * at] == :score(at, at, at, 1)
+    expect steps[2 * at + 1] is :seal(_, name, _) and seal_names.add(name)
+  }
 }
 
 // A script with every form of line.
