@@ -39,7 +39,8 @@ None.
 - A withdrawal counts in a seal only if it's in that seal's cut (rules 1, 4 and 10). At a cut without
   it, `show`, `cards` and `certify` still count the entrant, even on a tablet that holds it.
 - A name is one word with no `=`. Any kind of space ends a word. Names that differ only in invisible
-  characters, or in how an accent is typed, are one name, printed as first typed.
+  characters, or in how an accent is typed, are one name, printed as first typed. A black flag's tags
+  are the exception, and another invisible character among them doesn't end their run.
 - A change of case, or a look-alike letter, makes another name.
 - A mark that changes the text's direction is refused before a `#`, although it's invisible.
 - Beside an unusual line ending, another line ending counts as a space, and an invisible character

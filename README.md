@@ -133,6 +133,10 @@ the closing audit. Signatures are audited like other edits. `random` never withd
   a tablet that the head judge's hasn't heard from since, she can certify the old one, for good.
 - A change of case, or a look-alike letter from another alphabet, makes another name. So `final`,
   `Final` and `final` with a Cyrillic `а` can each be sealed.
+- Tag characters (U+E0020 to U+E007F) are part of a name only in a run that follows a black flag
+  (U+1F3F4), with at most other invisible characters between. So the flags of England and Scotland are
+  two names. Tags anywhere else, and all other invisible characters, make no difference, even where
+  they change how a name is drawn.
 - A tablet asks again without waiting for a reply, so a very slow network carries many copies of a
   backlog, which takes much memory. Syncing 50,000 edits among ten tablets takes 0.2 GB at
   `delay=5`, and 3.7 GB at `delay=500`.
@@ -221,7 +225,8 @@ rules in NOTES.md.
   `certify` is never refused for those alone.
 - That `random --signing` has results both certified and refused, and that `sign`, `cards` and
   `certify` take not much longer than `show` with ten judges, 1,000 entrants and 50,000 edits.
-- That a name is recognized however its accents are typed, and with invisible characters in it.
+- That a name is recognized however its accents are typed, and with invisible characters in it, and
+  that flags with different tags are different names.
 - That no word of a script is ignored unless it's in a comment (7), and that no step is lost to a
   line ending (15).
 - Reading scripts and options, passing each step on to the right tablet, asking it to certify and not
