@@ -1226,3 +1226,37 @@ test "a step for Scotland doesn't go to England" with scenarios {
       == CommandResult { exit_code: 2, stderr: "tablets: line 3: {scotland} isn't an entrant\n" }
   })
 }
+
+const ron = "\u{5e8}\u{5d5}\u{5df}"
+const dana = "\u{5d3}\u{5e0}\u{5d4}"
+const tal = "\u{5d8}\u{5dc}"
+const mark = "\u{200e}"
+
+test "show puts marks around right-to-left names, under its first line" with scenarios {
+  expect_script(
+    [
+      "judges hana {ron}",
+      "entrants Ben {dana} {tal}",
+      "score hana {dana} 9",
+      "score {ron} {dana} 6",
+      "score hana {dana} 7 for {ron}",
+      "score hana Ben 5",
+      "withdraw hana {tal}",
+      "wait 20",
+      "show hana",
+    ],
+    [
+      "hana#1 sets hana's score for {dana} to 9, having seen hana=0 {ron}=0",
+      "{ron}#1 sets {ron}'s score for {dana} to 6, having seen hana=0 {ron}=0",
+      "hana#2 sets {ron}'s score for {dana} to 7, having seen hana=1 {ron}=0",
+      "hana#3 sets hana's score for Ben to 5, having seen hana=2 {ron}=0",
+      "hana#4 withdraws {tal}, having seen hana=3 {ron}=0",
+      "standings on hana, not sealed, at hana=4 {ron}=1",
+      "  place  entrant  total  hana  {mark}{ron}{mark}",
+      "      1  {mark}{dana}{mark}         16     9   *7",
+      "      2  Ben          5     5    -",
+      "  * {mark}{ron}{mark}'s score for {mark}{dana}{mark}: 7 (hana#2) wins over 6 ({mark}{ron}{mark}#1)",
+      "  withdrawn: {mark}{tal}{mark}",
+    ],
+  )
+}
