@@ -106,6 +106,12 @@ that seal's cut. Where it counts, `show` places the others among themselves and 
 `withdrawn: Ben, Cleo`. The entrant's scores are then on no card, so none is a blank or a conflict,
 or makes a judge sign again. They can still be entered, and they all stay in `log`.
 
+**Right-to-left names.** In the lines that `show` prints under its first, a name that has a
+right-to-left character (Unicode's direction classes R, AL and AN) has an invisible left-to-right
+mark (U+200E) on each side, so that the numbers stay under their headings. Scripts refuse direction
+marks, so **don't copy such a name from a ranking into a script.** Other lines have no marks, so a
+name or a cut can be copied from those.
+
 src/tablet.stet is the node, which is built on ledger, journal, cuts, cards, ranking and conflicts.
 The simulation is in src/network.stet and src/venue.stet, and src/agreement.stet has the proofs that
 span tablets and crashes.
@@ -137,6 +143,8 @@ the closing audit. Signatures are audited like other edits. `random` never withd
   (U+1F3F4), with at most other invisible characters between. So the flags of England and Scotland are
   two names. Tags anywhere else, and all other invisible characters, make no difference, even where
   they change how a name is drawn.
+- The direction classes are those of Unicode 15.0. A later letter or symbol in a block that's kept for
+  right-to-left scripts counts as right-to-left, so a few symbols may get marks that they don't need.
 - A tablet asks again without waiting for a reply, so a very slow network carries many copies of a
   backlog, which takes much memory. Syncing 50,000 edits among ten tablets takes 0.2 GB at
   `delay=5`, and 3.7 GB at `delay=500`.
@@ -219,7 +227,8 @@ rules in NOTES.md.
   simulation delivers their messages, that one reply is enough, or what being in sync means for
   tablets that are cut off from the head judge's, or while hers is down.
 - All that's printed, including that every gap, conflict and losing value appears, and that a seal
-  and its cards are printed the same on every tablet after every step.
+  and its cards are printed the same on every tablet after every step. Also which names get
+  left-to-right marks, and that those leave the padding as it is.
 - The order of a card's uncovered edits, blanks and conflicts, and of a ranking's withdrawn entrants.
 - That a card whose signature covers all its edits never has a blank or a conflict, so that
   `certify` is never refused for those alone.

@@ -4,6 +4,7 @@ import unicode
 import ./cards { Card, Flaws }
 import ./conflicts { Score }
 import ./cuts { Gap, Span }
+import ./direction { marked }
 import ./edits { Edit, EntrantId, Entry, head }
 import ./ranking { Ranking }
 import ./script { Roster }
@@ -98,7 +99,12 @@ pub fn card_lines(roster: Roster, shown: [Card]) -> List<Text> {
 }
 
 // A table with a column for each judge, a line for each conflict, and then any who are withdrawn.
-pub fn ranking_lines(roster: Roster, ranking: Ranking) -> List<Text> {
+pub fn ranking_lines(listed: Roster, ranking: Ranking) -> List<Text> {
+  roster = Roster {
+    judges: listed.judges.map(name => marked(name)),
+    entrants: listed.entrants.map(name => marked(name)),
+  }
+
   headings: List<Text> = ["place", "entrant", "total"]
   var rows: List<List<Text>> = [headings + roster.judges], notes = List<Text>()
   for row in ranking.rows {
@@ -121,9 +127,36 @@ pub fn ranking_lines(roster: Roster, ranking: Ranking) -> List<Text> {
     notes.push("withdrawn: {entrants_text(roster, ranking.withdrawn)}")
   }
 
-  var alignments = List.filled(rows[0].size, unicode.Align.right)
-  alignments[1] = :left
-  unicode.format_table(rows, alignments).lines().map(line => "{line}") + notes
+  table_lines(rows) + notes
+}
+
+const entrant_column = 1
+
+// This can't use `unicode.format_table`, which drops the marks around a right-to-left name.
+fn table_lines(rows: [List<Text>]) -> List<Text> {
+  var widths = List.filled(rows[0].size, 0)
+  for cells in rows {
+    for column, cell in cells {
+      widths[column] = max(widths[column], unicode.display_width(cell))
+    }
+  }
+
+  rows.map(cells => {
+    var line = ""
+    for column, cell in cells {
+      if column > 0 { line.add("  ") }
+      width = widths[column]
+      line.add(
+        if column == entrant_column {
+          unicode.pad_end(cell, width)
+        } else {
+          unicode.pad_start(cell, width)
+        }
+      )
+    }
+
+    line
+  })
 }
 
 fn conflict_text(roster: Roster, score: Score) -> Text {
