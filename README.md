@@ -235,7 +235,8 @@ rules in NOTES.md.
 - That `random --signing` has results both certified and refused, and that `sign`, `cards` and
   `certify` take not much longer than `show` with ten judges, 1,000 entrants and 50,000 edits.
 - That a name is recognized however its accents are typed, and with invisible characters in it, and
-  that flags with different tags are different names.
+  that flags with different tags are different names. Also that a contest of 10,000 entrants is about
+  as quick however their names are typed.
 - That no word of a script is ignored unless it's in a comment (7), and that no step is lost to a
   line ending (15).
 - Reading scripts and options, passing each step on to the right tablet, asking it to certify and not

@@ -6,6 +6,9 @@ import ./network { Conditions, Delay, Percent }
 // The first judge is the head judge.
 pub data Roster { judges: List<Text>, entrants: List<Text> }
 
+// A roster's names by their appearance, so that each is as quick to find however it's typed.
+pub type Directory { judges: Map<Text, TabletId>, entrants: Map<Text, EntrantId> }
+
 pub type Step =
   | score(on: TabletId, judge: TabletId, entrant: EntrantId, points: Int)
   | sign(TabletId)
@@ -51,7 +54,7 @@ table Keyword | usage: Str {
 
 pub fn parse(text: Str) -> Script {
   var roster = Roster { judges: [], entrants: [] }, steps = List<Step>()
-  var seal_names = Map<Text, Text>()
+  var directory = Directory.new(roster), seal_names = Map<Text, Text>()
   lines = text.trim_prefix("\u{feff}").lines()
   for index, line in lines {
     {
@@ -64,8 +67,9 @@ pub fn parse(text: Str) -> Script {
         roster.judges = parse_names("judges", words)
       } else if roster.entrants.is_empty() {
         roster.entrants = parse_names("entrants", words)
+        directory = Directory.new(roster)
       } else {
-        steps.push(with_first_spelling(roster.parse_step(words), edit seal_names))
+        steps.push(with_first_spelling(directory.parse_step(words), edit seal_names))
       }
     } catch invalid {
       fail Mistake { line_number: index + 1, message: invalid.message }
@@ -160,14 +164,17 @@ fn parse_names(keyword: Str, words: [Str]) -> List<Text> {
   words[1..].map(name => "{name}")
 }
 
-// A name is usually typed as it was listed, which is quicker to find.
-fn find_name(listed: [Text], name: Str) -> Size? {
-  if listed.find_where(other => other == name) is some(at) { return at }
-  wanted = appearance(name)
-  listed.find_where(other => appearance(other) == wanted)
+pub fn Directory.new(roster: Roster) -> Directory {
+  Directory { judges: positions_of(roster.judges), entrants: positions_of(roster.entrants) }
 }
 
-pub fn Roster.parse_step(self, words: [Str]) -> Step {
+fn positions_of(names: [Text]) -> Map<Text, Size> {
+  var positions = Map<Text, Size>()
+  for at, name in names { positions[appearance(name)] = at }
+  positions
+}
+
+pub fn Directory.parse_step(self, words: [Str]) -> Step {
   keyword = Keyword.from_name(words[0]) else fail Invalid { message: "{words[0]} isn't a step" }
   match (keyword, words[1..]) {
     (:score, [on, entrant, points]) =>
@@ -199,12 +206,12 @@ pub fn Roster.parse_step(self, words: [Str]) -> Step {
   }
 }
 
-fn Roster.judge(self, name: Str) -> TabletId {
-  find_name(@judges, name) else fail Invalid { message: "{name} isn't a judge" }
+fn Directory.judge(self, name: Str) -> TabletId {
+  @judges.get(appearance(name)) else fail Invalid { message: "{name} isn't a judge" }
 }
 
-fn Roster.entrant(self, name: Str) -> EntrantId {
-  find_name(@entrants, name) else fail Invalid { message: "{name} isn't an entrant" }
+fn Directory.entrant(self, name: Str) -> EntrantId {
+  @entrants.get(appearance(name)) else fail Invalid { message: "{name} isn't an entrant" }
 }
 
 // Without this, a seal whose name was forgotten would take part of its cut as the name.
@@ -216,7 +223,7 @@ fn parse_seal_name(word: Str) -> Text {
   word
 }
 
-fn Roster.parse_cut(self, words: [Str]) -> Vector {
+fn Directory.parse_cut(self, words: [Str]) -> Vector {
   var cut: Vector = List.filled(@judges.size, 0)
   for name, count in parse_pairs(words) { cut[@judge(name)] = parse_count(count) }
   cut

@@ -5,7 +5,7 @@ import ./audit { Audit, Breach }
 import ./edits { EntrantId, TabletId, head }
 import ./play { Contest }
 import ./report
-import ./script { Roster }
+import ./script { Directory, Roster }
 
 pub type Count = Int where it >= 1
 
@@ -19,7 +19,11 @@ pub data Shape {
 }
 
 // `script` ends at the step where the breach was noticed, if there was one.
-pub data Run { script: List<Text>, contest: Contest, breach: Breach? = none }
+pub data Run { script: List<Text>, contest: Contest, directory: Directory, breach: Breach? = none }
+
+fn Run.new(take script: List<Text>, take contest: Contest) -> Run {
+  Run { script, directory: Directory.new(contest.roster), contest }
+}
 
 // A run is split into this many rounds, each with its own name to seal.
 const round_count = 5
@@ -37,14 +41,14 @@ pub fn run(shape: Shape, seed: Int, take onlooker: Audit = Audit.new()) -> Run {
     entrants: List.filled_by(shape.entrants, index => "e{index + 1}"),
   }
 
-  var played = Run {
-    script: [
+  var played = Run.new(
+    [
       "# Play this with --seed {seed}.",
       "judges {roster.judges.join(" ")}",
       "entrants {roster.entrants.join(" ")}",
     ],
-    contest: Contest.new(roster, seed),
-  }
+    Contest.new(roster, seed),
+  )
 
   played.play_out(
     shape.steps,
@@ -118,7 +122,7 @@ fn Run.certify_final(edit self, edit rng: random.Rng) {
 }
 
 fn Run.perform(edit self, line: Str) {
-  step = @contest.roster.parse_step(line.words().list()) catch _ { panic("made a bad step") }
+  step = @directory.parse_step(line.words().list()) catch _ { panic("made a bad step") }
   _ = @contest.perform(step)
   @script.push(line)
 }

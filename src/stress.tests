@@ -107,7 +107,7 @@ test "an old edit that's altered in a long run is noticed before a second step c
   expect honest.breach is none and honest.contest.ledger_of(head).vector().sum() > 300
 
   var onlooker = onlooker_of(honest.contest)
-  var altered = Run { script: [], contest: with_first_score_altered(honest, 1) }
+  var altered = Run.new([], with_first_score_altered(honest, 1))
   expect altered.play_out(2, 1, edit onlooker) fails :edit_differs
   expect altered.script.size == 2  // The network's conditions, and one step.
 }
@@ -129,11 +129,11 @@ fn altered_run(alteration: Alteration, seed: Int) -> (Run, Audit, Breach) {
   var rng = random.stream(seed, 2), points = List.filled(rng.between(1, 1500), 5)
   onlooker = onlooker_of(synced_contest(points, cut: 1))
   if alteration == :old_seal {
-    return (Run { script: [], contest: synced_contest(points, cut: 0) }, onlooker, :ranking_differs)
+    return (Run.new([], synced_contest(points, cut: 0)), onlooker, :ranking_differs)
   }
 
   points[rng.below(points.size)] += 1
-  (Run { script: [], contest: synced_contest(points, cut: 1) }, onlooker, :edit_differs)
+  (Run.new([], synced_contest(points, cut: 1)), onlooker, :edit_differs)
 }
 
 test "any altered record is noticed after one step, however much the tablet holds" (seed: Int) {
@@ -156,6 +156,6 @@ test "a long run ends by noticing an old edit that's altered, with or without --
   is_quick = each(false, true)
   honest = run(Shape { judges: 4, entrants: 5, steps: 3000, is_quick }, 1)
   var onlooker = onlooker_of(honest.contest)
-  var altered = Run { script: [], contest: with_first_score_altered(honest, 1) }
+  var altered = Run.new([], with_first_score_altered(honest, 1))
   expect altered.play_out(0, 1, edit onlooker, is_quick) fails :edit_differs
 }
