@@ -4,6 +4,7 @@ Simulated judging tablets that sync offline score edits by version vector, and s
 named cut that later edits can never change. They run over a network that loses, delays and repeats
 messages, and they crash and restart from what they've saved. Judges can sign their cards, so that
 the head judge can certify a result that each of them has seen. She can also withdraw an entrant.
+Saving is simulated too, so nothing is written to the real disk.
 
     stet build                                   # writes tmp/main
     tmp/main play examples/final.txt             # follows a script
@@ -157,26 +158,26 @@ rules in NOTES.md.
 
 - **A sealed ranking never changes (1).** Once a tablet holds it, it holds the same one whenever
   it's running, whatever arrives and however often it crashes, even partway through a save.
-- **It's the same everywhere (2).** Any two tablets that hold a seal of one name, at any two times,
+- **It's the same everywhere (1).** Any two tablets that hold a seal of one name, at any two times,
   have the same cut and ranking for it. Nor do they ever hold different edits under one number.
-- **Sealing (3).** The head judge's tablet seals exactly when the name is new, it holds every edit
+- **Sealing (2).** The head judge's tablet seals exactly when the name is new, it holds every edit
   in the cut, and none of them depends on one outside it. No tablet holds a seal with anything
   missing. A refusal gives a true reason and changes nothing. Its list of what's missing has every
   absent edit, every edit outside the cut that a held one in it depends on, and no others.
-- **Ranking (4).** A sealed ranking counts the edits in its cut and no others. It names as withdrawn
+- **Ranking (3).** A sealed ranking counts the edits in its cut and no others. It names as withdrawn
   just those whom the cut withdraws. It lists each other entrant once, best first, with a total
   that's the sum of their winning scores. Ties share a place, and are in the order that the entrants
   were listed.
-- **Conflicts (5).** A score in a ranking has a winner exactly when the cut has an edit to it. Of the
+- **Conflicts (4).** A score in a ranking has a winner exactly when the cut has an edit to it. Of the
   edits that nothing in the cut replaced, the first in the order above wins, and each other is kept
   once as a loser. Tablets that hold a cut's edits agree on all this, even if it isn't sealed.
-- **Nothing confirmed is lost (6).** An edit or a seal is saved before it's confirmed or sent. A
+- **Nothing confirmed is lost (5).** An edit or a seal is saved before it's confirmed or sent. A
   running tablet holds exactly what it has saved, each edit and seal once, so a restart brings back
   just what it held. Reading back what was saved never panics.
-- **Syncing can't get stuck (6).** A running tablet asks each of the others in turn, and they reply
+- **Syncing can't get stuck (5).** A running tablet asks each of the others in turn, and they reply
   with all that they hold and it lacked when it asked. If nothing has been added to it since then, it
   takes at least one edit or seal from such a reply. A late or repeated reply may bring nothing new.
-- **In sync (8).** When a wait for `sync` ends in sync, every running tablet that's in contact with
+- **In sync (6).** When a wait for `sync` ends in sync, every running tablet that's in contact with
   the head judge's holds exactly the edits and seals that hers does, if hers is running. Which tablets
   are in contact after `split` and `join`, and that `sync` names all the others, are only tested.
 - **Signing.** A tablet never signs while its judge's column of its standings has a blank or a
@@ -185,25 +186,25 @@ rules in NOTES.md.
 - **Cards.** A card gives its judge's latest signature in the cut, and just those edits to the card
   in the cut that the signature hadn't seen. Its blanks and conflicts are the ranking's. An edit to a
   withdrawn entrant's score isn't an edit to the card.
-- **Certifying (9).** A tablet certifies exactly when it would seal and every card counts as signed.
+- **Certifying (8).** A tablet certifies exactly when it would seal and every card counts as signed.
   If a judge has a signature in the cut, their certified scores have no blank and no conflict, and
   are those that their own tablet showed at the latest one. A refusal for signatures comes only where
   `seal` would go ahead, gives just the cards that don't count as signed, and changes nothing.
-  Which cards count as signed is otherwise only tested, here and in rule 14. So it's only tested that
+  Which cards count as signed is otherwise only tested, here and in rule 10. So it's only tested that
   `certify` refuses when a judge has never signed.
-- **What `certify` leaves out (16).** The edits that are put into words under a confirmed `certify`
+- **What `certify` leaves out (9).** The edits that are put into words under a confirmed `certify`
   are just the score edits and withdrawals that its tablet holds and its cut doesn't count. Their
   order, that each comes once, and that they're printed for `certify` and not `seal`, are only tested.
-- **A seal's cards never change (10).** Any two tablets that hold a seal of one name, at any two
+- **A seal's cards never change (1).** Any two tablets that hold a seal of one name, at any two
   times, have the same cards for it.
-- **Signing changes no ranking (11).** Making or receiving a signature leaves a tablet's standings,
+- **Signing changes no ranking (7).** Making or receiving a signature leaves a tablet's standings,
   and its ranking at every cut, as they were.
-- **Only the head judge withdraws (12).** A tablet withdraws an entrant exactly when it's the head
+- **Only the head judge withdraws (10).** A tablet withdraws an entrant exactly when it's the head
   judge's and hasn't withdrawn them already. A refusal gives the first of those two that fails, and
   changes nothing. No tablet holds a withdrawal that hers hasn't saved.
-- **A withdrawal changes nobody else (13).** Making or receiving one removes that entrant's row from
+- **A withdrawal changes nobody else (10).** Making or receiving one removes that entrant's row from
   a tablet's standings, and leaves the others' scores, totals and order as they were.
-- **A withdrawal unsigns no card (14).** A card that's signed in all that a tablet holds is still
+- **A withdrawal unsigns no card (10).** A card that's signed in all that a tablet holds is still
   signed, with the same signature, once the tablet has made or received a withdrawal.
 - When they're given a seal's name, `show` uses that seal's cut and ranking, and `cards` its cards.
 - The program exits with 1 exactly when a random run has reported a broken rule.
@@ -237,8 +238,8 @@ rules in NOTES.md.
 - That a name is recognized however its accents are typed, and with invisible characters in it, and
   that flags with different tags are different names. Also that a contest of 10,000 entrants is about
   as quick however their names are typed.
-- That no word of a script is ignored unless it's in a comment (7), and that no step is lost to a
-  line ending (15).
+- That no word of a script is ignored unless it's in a comment (11), and that no step is lost to a
+  line ending (11).
 - Reading scripts and options, passing each step on to the right tablet, asking it to certify and not
   just to seal, and how often the network loses, delays and repeats.
 - That `random` audits a tablet after each step, that `--quick` plays the same contests, and that the
