@@ -19,6 +19,15 @@ fn expect_play(steps: [Str], output: [Str]) {
   expect_script(["judges hana bo cy", "entrants Ada"] + steps, output)
 }
 
+// Expects the script to be refused for a mistake on that line, with nothing played.
+fn expect_mistake(lines: [Str], line_number: Int, message: Str) {
+  input = lines.join("\n")
+  with_tool(() => {
+    expect run_command("play -", input: input)
+      == CommandResult { exit_code: 2, stderr: "tablets: line {line_number}: {message}\n" }
+  })
+}
+
 test "the example" with scenarios {
   with_tool(() => {
     scenarios.write_file("final.txt", example)
@@ -218,20 +227,28 @@ test "wait counts its ticks, and sync says who crashed during it" with scenarios
 }
 
 test "sync names each tablet that's down or out of contact with the head judge's" with scenarios {
-  steps = "split di bo\ncrash di\nsync\njoin bo di\nsync\nrestart di\nsync\n"
-  output = [
-    "in sync at tick 0",
-    "  bo is out of contact with hana",
-    "  di is down",
-    "in sync at tick 0",
-    "  di is down",
-    "di restarts from 0 records",
-    "in sync at tick 0\n",
-  ]
-  with_tool(() => {
-    expect run_command("play -", input: "judges hana bo cy di\nentrants Ada\n{steps}")
-      == CommandResult { stdout: output.join("\n") }
-  })
+  expect_script(
+    [
+      "judges hana bo cy di",
+      "entrants Ada",
+      "split di bo",
+      "crash di",
+      "sync",
+      "join bo di",
+      "sync",
+      "restart di",
+      "sync\n",
+    ],
+    [
+      "in sync at tick 0",
+      "  bo is out of contact with hana",
+      "  di is down",
+      "in sync at tick 0",
+      "  di is down",
+      "di restarts from 0 records",
+      "in sync at tick 0",
+    ],
+  )
 }
 
 test "sync names them even if it gives up, and lost messages aren't lost contact" with scenarios {
@@ -259,9 +276,11 @@ test "sync goes by contact with the head judge's tablet even while that's down" 
 }
 
 test "a script that can't be read isn't started" with scenarios {
+  expect_mistake(["judges bo", "entrants Ada", "score bo Ada 1", "wait"], 4, "expected wait TICKS")
+}
+
+test "a script that can't be found is reported" with scenarios {
   with_tool(() => {
-    expect run_command("play -", input: "judges bo\nentrants Ada\nscore bo Ada 1\nwait")
-      == CommandResult { exit_code: 2, stderr: "tablets: line 4: expected wait TICKS\n" }
     expect run_command("play x")
       == CommandResult { exit_code: 2, stderr: "tablets: \"x\": no such file or folder\n" }
   })
@@ -270,40 +289,33 @@ test "a script that can't be read isn't started" with scenarios {
 test "a word like #12 is refused, and nothing is played" with scenarios {
   scored = "entrants Ada Ben\nscore bo Ada 5\nscore bo Ben 9\nwait 20"
   (lines, line_number, word) = each(
-    ("entrants Ada #12 Ben\nshow hana", 2, "#12"),
-    ("{scored}\nseal hana round #2 bo=1", 6, "#2"),
+    ("entrants Ada #12 Ben\nshow hana\n", 2, "#12"),
+    ("{scored}\nseal hana round #2 bo=1\n", 6, "#2"),
   )
-  with_tool(() => {
-    expect run_command("play -", input: "judges hana bo\n{lines}\n") == CommandResult {
-      exit_code: 2,
-      stderr: "tablets: line {line_number}: {word} can't start with #, "
-        + "and a comment needs a space after its #\n",
-    }
-  })
+  message = "{word} can't start with #, and a comment needs a space after its #"
+  expect_mistake(["judges hana bo", lines], line_number, message)
 }
 
 test "a comment is a whole line, or follows a # that stands alone" with scenarios {
-  input = [
-    "#Heat two",
-    "judges hana bo # the panel, #1 is head",
-    "entrants Ada no#12 #",
-    "  #score bo Ada 5",
-    "score hana no#12 4\t#\tfrom slip #7",
-    "seal hana round#2 hana=1",
-    "show hana round#2\n",
-  ]
-  output = [
-    "hana#1 sets hana's score for no#12 to 4, having seen hana=0 bo=0",
-    "hana seals round#2 at hana=1 bo=0",
-    "round#2 on hana, sealed at hana=1 bo=0",
-    "  place  entrant  total  hana  bo",
-    "      1  no#12        4     4   -",
-    "      2  Ada          0     -   -\n",
-  ]
-  with_tool(() => {
-    expect run_command("play -", input: input.join("\n"))
-      == CommandResult { stdout: output.join("\n") }
-  })
+  expect_script(
+    [
+      "#Heat two",
+      "judges hana bo # the panel, #1 is head",
+      "entrants Ada no#12 #",
+      "  #score bo Ada 5",
+      "score hana no#12 4\t#\tfrom slip #7",
+      "seal hana round#2 hana=1",
+      "show hana round#2\n",
+    ],
+    [
+      "hana#1 sets hana's score for no#12 to 4, having seen hana=0 bo=0",
+      "hana seals round#2 at hana=1 bo=0",
+      "round#2 on hana, sealed at hana=1 bo=0",
+      "  place  entrant  total  hana  bo",
+      "      1  no#12        4     4   -",
+      "      2  Ada          0     -   -",
+    ],
+  )
 }
 
 test "a stray carriage return is refused, and nothing is played" with scenarios {
@@ -311,12 +323,8 @@ test "a stray carriage return is refused, and nothing is played" with scenarios 
     ("\nscore hana Ada 5\n# late slip\rscore hana Ben 9\nseal hana final\nshow hana final", 4),
     ("\rsync\nshow hana", 2),
   )
-  with_tool(() => {
-    expect run_command("play -", input: "judges hana\nentrants Ada Ben{lines}\n") == CommandResult {
-      exit_code: 2,
-      stderr: "tablets: line {line_number}: it has an unusual line ending\n",
-    }
-  })
+  message = "it has an unusual line ending"
+  expect_mistake(["judges hana", "entrants Ada Ben{lines}\n"], line_number, message)
 }
 
 test "an unusual line ending with only spaces on one side does no harm" with scenarios {
@@ -465,11 +473,8 @@ test "a judge can sign only a card with no blank and no conflict" with scenarios
 }
 
 test "nobody can sign for another judge" with scenarios {
-  input = "judges hana bo\nentrants Ada\nscore hana Ada 5 for bo\nsign hana for bo\n"
-  with_tool(() => {
-    expect run_command("play -", input: input)
-      == CommandResult { exit_code: 2, stderr: "tablets: line 4: expected sign TABLET\n" }
-  })
+  lines = ["judges hana bo", "entrants Ada", "score hana Ada 5 for bo", "sign hana for bo\n"]
+  expect_mistake(lines, 4, "expected sign TABLET")
 }
 
 test "cards goes by each judge's latest signature in the cut" with scenarios {
@@ -827,11 +832,8 @@ test "a withdrawal is synced and logged, and a refused one saves nothing" with s
 }
 
 test "withdrawing an unknown entrant is a mistake, and nothing is played" with scenarios {
-  input = "judges hana\nentrants Ada\nscore hana Ada 5\nwithdraw hana Zoe\n"
-  with_tool(() => {
-    expect run_command("play -", input: input)
-      == CommandResult { exit_code: 2, stderr: "tablets: line 4: Zoe isn't an entrant\n" }
-  })
+  lines = ["judges hana", "entrants Ada", "score hana Ada 5", "withdraw hana Zoe\n"]
+  expect_mistake(lines, 4, "Zoe isn't an entrant")
 }
 
 test "a withdrawn entrant has no row and no conflict line, once the withdrawal arrives"
@@ -1220,11 +1222,8 @@ test "the flags of England and Scotland are two names" with scenarios {
 }
 
 test "a step for Scotland doesn't go to England" with scenarios {
-  step = each("withdraw hana {scotland}", "score hana {scotland} 9")
-  with_tool(() => {
-    expect run_command("play -", input: "judges hana\nentrants {england} Ben\n{step}\n")
-      == CommandResult { exit_code: 2, stderr: "tablets: line 3: {scotland} isn't an entrant\n" }
-  })
+  step = each("withdraw hana {scotland}\n", "score hana {scotland} 9\n")
+  expect_mistake(["judges hana", "entrants {england} Ben", step], 3, "{scotland} isn't an entrant")
 }
 
 const ron = "\u{5e8}\u{5d5}\u{5df}"
