@@ -1,18 +1,9 @@
-import ./edits { Entry, Signature }
+import ./edits { Signature, score_edit }
 
 // A ledger in which the head judge has given these points in turn, and perhaps sealed some of them.
 fn ledger_of(points: [Int], cut: Size? = none, entrant_count: Size = 1) -> Ledger {
   var held = Ledger.new(1, entrant_count)
-  for value in points {
-    expect held.add_edit(:entry(Entry {
-      author: 0,
-      seen: held.vector(),
-      judge: 0,
-      entrant: 0,
-      points: value,
-    }))
-  }
-
+  for value in points { expect held.add_edit(score_edit(0, held.vector(), value)) }
   if cut is some(count) {
     expect held.add_seal(Seal { position: 0, name: "final", cut: [count] })
   }
@@ -81,7 +72,7 @@ test "glances notice a changed old record, and at once up to 300 records" {
 // The head judge has given a score, and the other judge has signed, perhaps having seen it.
 fn ledger_with_signature(seen: Vector?) -> Ledger {
   var held = Ledger.new(2, 1)
-  expect held.add_edit(:entry(Entry { author: 0, seen: [0, 0], judge: 1, entrant: 0, points: 5 }))
+  expect held.add_edit(score_edit(0, [0, 0], 5, judge: 1))
   if seen is some(vector) {
     expect held.add_edit(:signature(Signature { author: 1, seen: vector }))
   }

@@ -1,10 +1,4 @@
-import ./edits { Vector }
-
-fn entry(author: Size, seen: Vector, judge: Size, entrant: Size, points: Int) -> Entry {
-  require author < seen.size, judge < seen.size
-
-  Entry { author, seen, judge, entrant, points }
-}
+import ./edits { entry }
 
 // Each row's place, entrant and total, in a contest with two judges.
 fn outline(counted: [Entry], entrant_count: Size, withdrawn: [EntrantId] = []) -> Text {
@@ -17,21 +11,20 @@ expect outline([], 2) == "1:0=0 1:1=0"
 
 test "ties share a place, and an entrant with no score is above one with a penalty" {
   counted = [
-    entry(0, [0, 0], 0, 3, 7),
-    entry(0, [1, 0], 0, 1, 3),
-    entry(1, [0, 0], 1, 1, 4),
-    entry(1, [0, 1], 1, 0, -2),
+    entry(0, [0, 0], 7, entrant: 3),
+    entry(0, [1, 0], 3, entrant: 1),
+    entry(1, [0, 0], 4, entrant: 1),
+    entry(1, [0, 1], -2),
   ]
   expect outline(counted, 4) == "1:1=7 1:3=7 3:2=0 4:0=-2"
   expect outline(counted, 4, withdrawn: [1]) == "1:3=7 2:2=0 3:0=-2"
 }
 
 test "only the winner of a conflict is added" {
-  expect outline([entry(0, [0, 0], 1, 0, 3), entry(1, [0, 0], 1, 0, 9)], 1) == "1:0=3"
+  expect outline([entry(0, [0, 0], 3, judge: 1), entry(1, [0, 0], 9)], 1) == "1:0=3"
 }
 
 test "a total can be larger than any one score can" {
   most = Int.max_value()
-  expect outline([entry(0, [0, 0], 0, 0, most), entry(1, [0, 0], 1, 0, most)], 1)
-    == "1:0=18446744073709551614"
+  expect outline([entry(0, [0, 0], most), entry(1, [0, 0], most)], 1) == "1:0=18446744073709551614"
 }

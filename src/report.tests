@@ -1,15 +1,12 @@
 import random
-import ./edits { Signature }
+import ./edits { Signature, Vector, entry, score_edit }
 import ./ranking { Tally, Row }
 
 type Three = Size where it < 3
 
 const roster = Roster { judges: ["hana", "bo", "cy"], entrants: ["Ada", "Ben", "Cleo"] }
 
-// The first edit that `author` makes, before it has seen any other.
-fn entry(author: Three, judge: Three, entrant: Three, points: Int) -> Entry {
-  Entry { author, seen: [0, 0, 0], judge, entrant, points }
-}
+const nothing_seen: Vector = [0, 0, 0]
 
 expect edit_text(roster, :signature(Signature { author: 1, seen: [2, 2, 0] }))
   == "bo#3 signs bo's card, having seen hana=2 bo=2 cy=0"
@@ -21,7 +18,7 @@ test "a refusal words each of its gaps, however many" (picks: List<(Three, u8, T
     span = Span { author, start, end: Int(start) + 2 }
     named = "{name}#{Int(start) + 1} to {name}#{Int(start) + 2}"
     if dependent is some(other) {
-      gaps.push(:outside(:entry(entry(other, 0, 0, 1)), span))
+      gaps.push(:outside(score_edit(other, nothing_seen, judge: 0), span))
       phrases.push("{roster.judges[other]}#1 depends on {named}, outside the cut")
     } else {
       gaps.push(:absent(span))
@@ -34,13 +31,13 @@ test "a refusal words each of its gaps, however many" (picks: List<(Three, u8, T
 
 test "conflicts are listed for every judge and entrant, in the table's order" {
   counted = [
-    entry(0, 1, 0, 1),
-    entry(1, 1, 0, 2),
-    entry(1, 2, 0, 3),
-    entry(2, 2, 0, 4),
-    entry(0, 0, 1, 9),
-    entry(2, 0, 1, -6),
-    entry(1, 1, 2, 5),
+    entry(0, nothing_seen, 1, judge: 1, entrant: 0),
+    entry(1, nothing_seen, 2, judge: 1, entrant: 0),
+    entry(1, nothing_seen, 3, judge: 2, entrant: 0),
+    entry(2, nothing_seen, 4, judge: 2, entrant: 0),
+    entry(0, nothing_seen, 9, judge: 0, entrant: 1),
+    entry(2, nothing_seen, -6, judge: 0, entrant: 1),
+    entry(1, nothing_seen, 5, judge: 1, entrant: 2),
   ]
   expect ranking_lines(roster, ranking.rank(counted, 3, 3, [])) == [
     "place  entrant  total  hana  bo  cy",
@@ -62,7 +59,7 @@ test "every winning and losing value of a ranking is printed" (made_up: List<Mad
   for MadeUpRow { place, entrant, total, cells } in made_up {
     var scores = List<Score?>(), printed = "{place} {roster.entrants[entrant]} {total}"
     for judge, cell in cells {
-      changes = cell.map(((author, points)) => entry(author, judge, entrant, points))
+      changes = cell.map(((author, points)) => entry(author, nothing_seen, points, judge, entrant))
       values = cell.map(((author, points)) => "{points} ({roster.judges[author]}#1)")
       scores.push(changes.first().map(winner => Score { winner, losers: changes[1..] }))
       printed.add(match cell {
@@ -120,7 +117,9 @@ test "just the right-to-left names are marked, wherever they are, and no padding
   seed: Int,
 ) {
   var rng = random.new(seed)
-  counted = made_up.map(((author, judge, entrant, points)) => entry(author, judge, entrant, points))
+  counted = made_up.map(
+    ((author, judge, entrant, points)) => entry(author, nothing_seen, points, judge, entrant)
+  )
   ranked = ranking.rank(counted, 3, 3, withdrawn.map(entrant => EntrantId(entrant)))
   names = List.filled_by(6, _ => any_name(edit rng))
   listed = names.map(((name, _)) => name)

@@ -1,4 +1,4 @@
-import ./edits { Entry }
+import ./edits { score_edit }
 import ./ledger { Ledger }
 
 type Few = Count where it <= 5
@@ -57,7 +57,7 @@ test "a run with signing certifies amid its faults, and meets each kind of refus
 // An onlooker who has seen tablet `on` of three hold a first edit by `author` that no run makes.
 fn misled_onlooker(on: TabletId, author: TabletId) -> Audit {
   var held = Ledger.new(3, 1), onlooker = Audit.new()
-  expect held.add_edit(:entry(Entry { author, seen: [0, 0, 0], judge: 0, entrant: 0, points: -1 }))
+  expect held.add_edit(score_edit(author, [0, 0, 0], -1, judge: 0))
   onlooker.observe(on, held) catch _ { panic("there's nothing to contradict yet") }
   onlooker
 }
