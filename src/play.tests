@@ -1,5 +1,5 @@
 import random
-import ./stress { Shape }
+import ./stress { Shape, script_of }
 
 // What `show` should print for a seal, whichever tablet it's on.
 data Shown { cut: Text, body: List<Text> }
@@ -7,7 +7,7 @@ data Shown { cut: Text, body: List<Text> }
 // Returns how many names were sealed.
 fn check_shows(seed: Int) -> Int {
   made_up = stress.run(Shape { judges: 3, entrants: 2, steps: 120 }, seed)
-  parsed = script.parse(made_up.script.join("\n"))
+  parsed = script_of(made_up)
   var contest = Contest.new(parsed.roster, seed), first_shown = Map<Text, Shown>()
   var has_shown = Set<(TabletId, Text)>()
   for step in parsed.steps {
@@ -47,7 +47,7 @@ test "that holds in a contest with several seals" { expect check_shows(1) >= 3 }
 
 test "a seal's cards are printed the same on every tablet, after every step" (seed: Int) {
   made_up = stress.run(Shape { judges: 3, entrants: 2, steps: 120, has_signing: true }, seed)
-  parsed = script.parse(made_up.script.join("\n"))
+  parsed = script_of(made_up)
   var contest = Contest.new(parsed.roster, seed), first_shown = Map<Text, List<Text>>()
   for step in parsed.steps {
     _ = contest.perform(step)
@@ -67,7 +67,7 @@ test "a seal's cards are printed the same on every tablet, after every step" (se
 // "in sync" didn't name were compared with the head judge's.
 fn check_syncs(seed: Int) -> Int {
   made_up = stress.run(Shape { judges: 4, entrants: 2, steps: 120 }, seed)
-  parsed = script.parse(made_up.script.join("\n"))
+  parsed = script_of(made_up)
   var contest = Contest.new(parsed.roster, seed), rng = random.stream(seed, 2), compared = 0
 
   // For each tablet, the split that it's in, if any.
@@ -134,7 +134,7 @@ fn check_left_out(seed: Int) -> List<Text> {
   shape = Shape { judges: 3, entrants: 3, steps: 80, has_signing: true }
   var contest = stress.run(shape, seed).contest, rng = random.stream(seed, 2), named = List<Text>()
   final = copy contest.ledger_of(head).seal_named("final") else panic("it ends certified")
-  later = script.parse(stress.run(shape, rng.below(1000)).script.join("\n"))
+  later = script_of(stress.run(shape, rng.below(1000)))
   for index, step in later.steps {
     _ = contest.perform(step)
     if rng.chance(0.03) { _ = contest.perform(:withdraw(head, rng.below(3))) }

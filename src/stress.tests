@@ -1,7 +1,20 @@
 import ./edits { score_edit }
 import ./ledger { Ledger }
+import ./script { Script }
 
 type Few = Count where it <= 5
+
+// The run's roster and steps, as `play` would read them.
+pub fn script_of(played: Run) -> Script {
+  script.parse(played.script.join("\n")) catch _ { panic("made a bad script") }
+}
+
+// Plays the script, and returns the contest with all that it said.
+fn replay(parsed: Script, seed: Int) -> (Contest, Text) {
+  var contest = Contest.new(parsed.roster, seed), transcript = ""
+  for step in parsed.steps { transcript.add(contest.perform(step).join("\n")) }
+  (contest, transcript)
+}
 
 test "no random run breaks a rule" (judges: Few, entrants: Few, steps: u8, seed: Int) {
   expect run(Shape { judges, entrants, steps }, seed).breach is none
@@ -15,9 +28,7 @@ test "a quick run plays the same contest" (judges: Few, entrants: Few, seed: Int
 
 test "a run's script repeats it, and meets each kind of trouble" {
   played = run(Shape { judges: 4, entrants: 3, steps: 600 }, 1)
-  parsed = script.parse(played.script.join("\n"))
-  var again = Contest.new(parsed.roster, 1), transcript = ""
-  for step in parsed.steps { transcript.add(again.perform(step).join("\n")) }
+  (again, transcript) = replay(script_of(played), 1)
   expect again.venue.network.traffic == played.contest.venue.network.traffic
   expect again.ledger_of(head).logs == played.contest.ledger_of(head).logs
   expect again.ledger_of(head).seals == played.contest.ledger_of(head).seals
@@ -44,9 +55,7 @@ test "no run with signing breaks a rule, and each ends with a certified result" 
 
 test "a run with signing certifies amid its faults, and meets each kind of refusal" {
   played = run(Shape { judges: 4, entrants: 3, steps: 600, has_signing: true }, 1)
-  parsed = script.parse(played.script.join("\n"))
-  var again = Contest.new(parsed.roster, 1), transcript = ""
-  for step in parsed.steps { transcript.add(again.perform(step).join("\n")) }
+  (again, transcript) = replay(script_of(played), 1)
   expect again.ledger_of(head).logs == played.contest.ledger_of(head).logs
   expect again.ledger_of(head).seals == played.contest.ledger_of(head).seals
 
@@ -93,12 +102,10 @@ fn onlooker_of(contest: Contest) -> Audit {
 
 // The same contest, except that its first score has other points.
 fn with_first_score_altered(played: Run, seed: Int) -> Contest {
-  var parsed = script.parse(played.script.join("\n")) catch _ { panic("made a bad script") }
+  var parsed = script_of(played)
   first = parsed.steps.find_where(step => step is :score(..)) else panic("no score")
   if edit parsed.steps[first] is :score(_, _, _, points) { points += 1 }
-  var contest = Contest.new(parsed.roster, seed)
-  for step in parsed.steps { _ = contest.perform(step) }
-  contest
+  replay(parsed, seed).0
 }
 
 test "an old edit that's altered in a long run is noticed before a second step can put it back" {
