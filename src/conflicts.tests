@@ -1,4 +1,6 @@
+import server/scenarios
 import ./edits { entry }
+import ./main { expect_play }
 
 // The winning points, followed by the losing ones.
 fn outcome(rivals: [Entry]) -> List<Int> {
@@ -25,4 +27,38 @@ test "a correction settles only the side of a conflict that it has seen" {
   conflict = [entry(0, [0, 0, 0, 0], 5, judge: 2), entry(1, [0, 0, 0, 0], 8, judge: 2)]
   expect outcome([conflict[0], conflict[1], entry(3, [1, 0, 0, 0], 6, judge: 2)]) == [8, 6]
   expect outcome([conflict[0], conflict[1], entry(3, [1, 1, 0, 0], 6, judge: 2)]) == [6]
+}
+
+test "every loser is shown, and stays in the log once the conflict is settled" with scenarios {
+  expect_play(
+    [
+      "score bo Ada 1 for cy",
+      "score cy Ada 2",
+      "score hana Ada 3 for cy",
+      "sync",
+      "show bo",
+      "score cy Ada 4",
+      "show cy",
+      "log cy",
+    ],
+    [
+      "bo#1 sets cy's score for Ada to 1, having seen hana=0 bo=0 cy=0",
+      "cy#1 sets cy's score for Ada to 2, having seen hana=0 bo=0 cy=0",
+      "hana#1 sets cy's score for Ada to 3, having seen hana=0 bo=0 cy=0",
+      "in sync at tick 1",
+      "standings on bo, not sealed, at hana=1 bo=1 cy=1",
+      "  place  entrant  total  hana  bo  cy",
+      "      1  Ada          3     -   -  *3",
+      "  * cy's score for Ada: 3 (hana#1) wins over 1 (bo#1) and 2 (cy#1)",
+      "cy#2 sets cy's score for Ada to 4, having seen hana=1 bo=1 cy=1",
+      "standings on cy, not sealed, at hana=1 bo=1 cy=2",
+      "  place  entrant  total  hana  bo  cy",
+      "      1  Ada          4     -   -   4",
+      "cy holds 4 edits and 0 seals",
+      "  hana#1 sets cy's score for Ada to 3, having seen hana=0 bo=0 cy=0",
+      "  bo#1 sets cy's score for Ada to 1, having seen hana=0 bo=0 cy=0",
+      "  cy#1 sets cy's score for Ada to 2, having seen hana=0 bo=0 cy=0",
+      "  cy#2 sets cy's score for Ada to 4, having seen hana=1 bo=1 cy=1",
+    ],
+  )
 }

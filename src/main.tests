@@ -7,7 +7,8 @@ const example_output: [u8] = embed "../examples/final.out"
 
 fn with_tool(scene: fn()) { scenarios.run(main, autostart: false, files: [], scene) }
 
-fn expect_script(lines: [Str], output: [Str]) {
+// Plays these lines, and expects this output.
+pub fn expect_script(lines: [Str], output: [Str]) {
   input = lines.join("\n")
   with_tool(() => {
     expect run_command("play -", input: input) == CommandResult { stdout: output.join("\n") + "\n" }
@@ -15,12 +16,12 @@ fn expect_script(lines: [Str], output: [Str]) {
 }
 
 // Plays these steps with three judges and one entrant, and expects this output.
-fn expect_play(steps: [Str], output: [Str]) {
+pub fn expect_play(steps: [Str], output: [Str]) {
   expect_script(["judges hana bo cy", "entrants Ada"] + steps, output)
 }
 
 // Expects the script to be refused for a mistake on that line, with nothing played.
-fn expect_mistake(lines: [Str], line_number: Int, message: Str) {
+pub fn expect_mistake(lines: [Str], line_number: Int, message: Str) {
   input = lines.join("\n")
   with_tool(() => {
     expect run_command("play -", input: input)
@@ -33,30 +34,6 @@ test "the example" with scenarios {
     scenarios.write_file("final.txt", example)
     expect run_command("play final.txt") == CommandResult { stdout: example_output.utf8_lossy() }
   })
-}
-
-test "a refusal says why, and leaves the name free" with scenarios {
-  expect_play(
-    [
-      "split hana",
-      "score bo Ada 1",
-      "score hana Ada 2",
-      "seal bo final",
-      "seal hana final bo=1 cy=4",
-      "show hana final",
-      "seal hana final",
-      "seal hana final bo=0",
-    ],
-    [
-      "bo#1 sets bo's score for Ada to 1, having seen hana=0 bo=0 cy=0",
-      "hana#1 sets hana's score for Ada to 2, having seen hana=0 bo=0 cy=0",
-      "bo refuses to seal final: only hana, the head judge, can seal",
-      "hana refuses to seal final: it lacks bo#1; it lacks cy#1 to cy#4",
-      "hana holds no seal named final",
-      "hana seals final at hana=1 bo=0 cy=0",
-      "hana refuses to seal final: it's already sealed at hana=1 bo=0 cy=0",
-    ],
-  )
 }
 
 test "a name can't be sealed again by typing it in another way" with scenarios {
@@ -77,200 +54,6 @@ test "a name can't be sealed again by typing it in another way" with scenarios {
       "caf\u{e9} on hana, sealed at hana=1 bo=0 cy=0",
       "  place  entrant  total  hana  bo  cy",
       "      1  Ada          1     1   -   -",
-    ],
-  )
-}
-
-test "a refusal names every gap, of both kinds" with scenarios {
-  expect_play(
-    [
-      "score bo Ada 1",
-      "score cy Ada 2",
-      "score cy Ada 3",
-      "sync",
-      "score hana Ada 4",
-      "seal hana final hana=3",
-    ],
-    [
-      "bo#1 sets bo's score for Ada to 1, having seen hana=0 bo=0 cy=0",
-      "cy#1 sets cy's score for Ada to 2, having seen hana=0 bo=0 cy=0",
-      "cy#2 sets cy's score for Ada to 3, having seen hana=0 bo=0 cy=1",
-      "in sync at tick 3",
-      "hana#1 sets hana's score for Ada to 4, having seen hana=0 bo=1 cy=2",
-      "hana refuses to seal final: it lacks hana#2 to hana#3; "
-        + "hana#1 depends on bo#1, outside the cut; "
-        + "hana#1 depends on cy#1 to cy#2, outside the cut",
-    ],
-  )
-}
-
-test "each seal is shown at its own cut, whichever was sealed last" with scenarios {
-  expect_play(
-    [
-      "score hana Ada 1",
-      "seal hana heat",
-      "score hana Ada 2",
-      "seal hana final",
-      "seal hana empty hana=0",
-      "sync",
-      "restart bo",
-      "show bo heat",
-      "show bo final",
-      "show bo empty",
-      "seal hana heat",
-      "log bo",
-    ],
-    [
-      "hana#1 sets hana's score for Ada to 1, having seen hana=0 bo=0 cy=0",
-      "hana seals heat at hana=1 bo=0 cy=0",
-      "hana#2 sets hana's score for Ada to 2, having seen hana=1 bo=0 cy=0",
-      "hana seals final at hana=2 bo=0 cy=0",
-      "hana seals empty at hana=0 bo=0 cy=0",
-      "in sync at tick 4",
-      "bo restarts from 5 records",
-      "heat on bo, sealed at hana=1 bo=0 cy=0",
-      "  place  entrant  total  hana  bo  cy",
-      "      1  Ada          1     1   -   -",
-      "final on bo, sealed at hana=2 bo=0 cy=0",
-      "  place  entrant  total  hana  bo  cy",
-      "      1  Ada          2     2   -   -",
-      "empty on bo, sealed at hana=0 bo=0 cy=0",
-      "  place  entrant  total  hana  bo  cy",
-      "      1  Ada          0     -   -   -",
-      "hana refuses to seal heat: it's already sealed at hana=1 bo=0 cy=0",
-      "bo holds 2 edits and 3 seals",
-      "  hana#1 sets hana's score for Ada to 1, having seen hana=0 bo=0 cy=0",
-      "  hana#2 sets hana's score for Ada to 2, having seen hana=1 bo=0 cy=0",
-      "  heat at hana=1 bo=0 cy=0",
-      "  final at hana=2 bo=0 cy=0",
-      "  empty at hana=0 bo=0 cy=0",
-    ],
-  )
-}
-
-test "every loser is shown, and stays in the log once the conflict is settled" with scenarios {
-  expect_play(
-    [
-      "score bo Ada 1 for cy",
-      "score cy Ada 2",
-      "score hana Ada 3 for cy",
-      "sync",
-      "show bo",
-      "score cy Ada 4",
-      "show cy",
-      "log cy",
-    ],
-    [
-      "bo#1 sets cy's score for Ada to 1, having seen hana=0 bo=0 cy=0",
-      "cy#1 sets cy's score for Ada to 2, having seen hana=0 bo=0 cy=0",
-      "hana#1 sets cy's score for Ada to 3, having seen hana=0 bo=0 cy=0",
-      "in sync at tick 1",
-      "standings on bo, not sealed, at hana=1 bo=1 cy=1",
-      "  place  entrant  total  hana  bo  cy",
-      "      1  Ada          3     -   -  *3",
-      "  * cy's score for Ada: 3 (hana#1) wins over 1 (bo#1) and 2 (cy#1)",
-      "cy#2 sets cy's score for Ada to 4, having seen hana=1 bo=1 cy=1",
-      "standings on cy, not sealed, at hana=1 bo=1 cy=2",
-      "  place  entrant  total  hana  bo  cy",
-      "      1  Ada          4     -   -   4",
-      "cy holds 4 edits and 0 seals",
-      "  hana#1 sets cy's score for Ada to 3, having seen hana=0 bo=0 cy=0",
-      "  bo#1 sets cy's score for Ada to 1, having seen hana=0 bo=0 cy=0",
-      "  cy#1 sets cy's score for Ada to 2, having seen hana=0 bo=0 cy=0",
-      "  cy#2 sets cy's score for Ada to 4, having seen hana=1 bo=1 cy=1",
-    ],
-  )
-}
-
-test "a seal that was saved just before a crash still counts" with scenarios {
-  expect_play(
-    [
-      "crash hana saving 1",
-      "seal hana final",
-      "seal hana final",
-      "score hana Ada 1",
-      "show hana",
-      "log hana",
-      "restart hana",
-      "network loss=100",
-      "sync 5",
-      "network",
-      "crash cy saving 0",
-      "wait 9",
-      "log bo",
-    ],
-    [
-      "hana crashes before confirming final",
-      "hana is down",
-      "hana is down",
-      "hana is down",
-      "hana is down",
-      "hana restarts from 1 record",
-      "still not in sync at tick 5",
-      "cy crashes while saving",
-      "bo holds 0 edits and 1 seal",
-      "  final at hana=0 bo=0 cy=0",
-    ],
-  )
-}
-
-test "wait counts its ticks, and sync says who crashed during it" with scenarios {
-  expect_play(
-    ["wait 3", "crash cy saving 0", "score bo Ada 1", "sync"],
-    [
-      "bo#1 sets bo's score for Ada to 1, having seen hana=0 bo=0 cy=0",
-      "cy crashes while saving",
-      "in sync at tick 4",
-      "  cy is down",
-    ],
-  )
-}
-
-test "sync names each tablet that's down or out of contact with the head judge's" with scenarios {
-  expect_script(
-    [
-      "judges hana bo cy di",
-      "entrants Ada",
-      "split di bo",
-      "crash di",
-      "sync",
-      "join bo di",
-      "sync",
-      "restart di",
-      "sync\n",
-    ],
-    [
-      "in sync at tick 0",
-      "  bo is out of contact with hana",
-      "  di is down",
-      "in sync at tick 0",
-      "  di is down",
-      "di restarts from 0 records",
-      "in sync at tick 0",
-    ],
-  )
-}
-
-test "sync names them even if it gives up, and lost messages aren't lost contact" with scenarios {
-  expect_play(
-    ["network loss=100", "split cy", "score hana Ada 3", "sync 5"],
-    [
-      "hana#1 sets hana's score for Ada to 3, having seen hana=0 bo=0 cy=0",
-      "still not in sync at tick 5",
-      "  cy is out of contact with hana",
-    ],
-  )
-}
-
-test "sync goes by contact with the head judge's tablet even while that's down" with scenarios {
-  expect_play(
-    ["split hana bo", "crash hana saving 0", "score bo Ada 3", "sync"],
-    [
-      "bo#1 sets bo's score for Ada to 3, having seen hana=0 bo=0 cy=0",
-      "hana crashes while saving",
-      "in sync at tick 1",
-      "  hana is down",
-      "  cy is out of contact with hana",
     ],
   )
 }

@@ -58,12 +58,12 @@ pub fn Contest.perform(edit self, step: Step) -> List<Text> {
       return ["{@roster.judges[on]} restarts from {records}"]
     }
     :wait(ticks) => {
-      were_up = @running()
+      were_up = @venue.running()
       for _ in 0..ticks { @venue.tick() }
       return @crashes_among(were_up)
     }
     :sync(max_ticks) => {
-      were_up = @running()
+      were_up = @venue.running()
       verdict = if @venue.sync(max_ticks) { "in sync" } else { "still not in sync" }
       return @crashes_among(were_up)
         + section("{verdict} at tick {@venue.network.now}", @left_out_lines())
@@ -76,10 +76,6 @@ pub fn Contest.perform(edit self, step: Step) -> List<Text> {
   }
 
   []
-}
-
-fn Contest.running(self) -> List<TabletId> {
-  List.filled_by(@venue.devices.size, id => TabletId(id)).filter(id => @venue.is_up(id))
 }
 
 fn Contest.crashes_among(self, were_up: [TabletId]) -> List<Text> {

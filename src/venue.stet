@@ -84,6 +84,10 @@ pub fn Venue.new(tablet_count: Size, entrant_count: Size, seed: Int) -> Venue {
 
 pub fn Venue.is_up(self, id: TabletId) -> Bool { @devices[id].tablet is not none }
 
+pub fn Venue.running(self) -> List<TabletId> {
+  List.filled_by(@devices.size, id => TabletId(id)).filter(id => @is_up(id))
+}
+
 pub fn Venue.set_conditions(edit self, conditions: Conditions) { @network.conditions = conditions }
 
 pub fn Venue.split(edit self, tablets: [TabletId]) { @network.split(tablets) }
