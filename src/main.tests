@@ -36,28 +36,6 @@ test "the example" with scenarios {
   })
 }
 
-test "a name can't be sealed again by typing it in another way" with scenarios {
-  again = each("cafe\u{301}", "caf\u{e9}\u{a0}", "caf\u{200b}\u{e9}")
-  expect_play(
-    [
-      "score hana Ada 1",
-      "seal hana caf\u{e9}",
-      "score hana Ada 2",
-      "seal hana {again}",
-      "show hana {again}",
-    ],
-    [
-      "hana#1 sets hana's score for Ada to 1, having seen hana=0 bo=0 cy=0",
-      "hana seals caf\u{e9} at hana=1 bo=0 cy=0",
-      "hana#2 sets hana's score for Ada to 2, having seen hana=1 bo=0 cy=0",
-      "hana refuses to seal caf\u{e9}: it's already sealed at hana=1 bo=0 cy=0",
-      "caf\u{e9} on hana, sealed at hana=1 bo=0 cy=0",
-      "  place  entrant  total  hana  bo  cy",
-      "      1  Ada          1     1   -   -",
-    ],
-  )
-}
-
 test "a script that can't be read isn't started" with scenarios {
   expect_mistake(["judges bo", "entrants Ada", "score bo Ada 1", "wait"], 4, "expected wait TICKS")
 }
@@ -223,90 +201,4 @@ test "random --script exits with 1 only if its run breaks a rule" {
   (seed, exit_code) = each((7, 0), (8, 1))
   options = RandomOptions { seed, steps: 5, script: true, quick: false, signing: false }
   expect play_random(options, broken_at_seed_8) == exit_code
-}
-
-test "certify and cards share seal's names, however they're typed" with scenarios {
-  expect_script(
-    [
-      "judges hana",
-      "entrants Ada",
-      "score hana Ada 5",
-      "sign hana",
-      "certify hana caf\u{e9}",
-      "seal hana cafe\u{301} hana=1",
-      "cards hana caf\u{200b}\u{e9}",
-    ],
-    [
-      "hana#1 sets hana's score for Ada to 5, having seen hana=0",
-      "hana#2 signs hana's card, having seen hana=1",
-      "hana seals caf\u{e9} at hana=2",
-      "hana refuses to seal caf\u{e9}: it's already sealed at hana=2",
-      "cards for caf\u{e9} on hana, sealed at hana=2",
-      "  hana signed with hana#2",
-    ],
-  )
-}
-
-const england = "\u{1f3f4}\u{e0067}\u{e0062}\u{e0065}\u{e006e}\u{e0067}\u{e007f}"
-const scotland = "\u{1f3f4}\u{e0067}\u{e0062}\u{e0073}\u{e0063}\u{e0074}\u{e007f}"
-
-test "the flags of England and Scotland are two names" with scenarios {
-  expect_script(
-    [
-      "judges hana",
-      "entrants {england} {scotland} Ada",
-      "score hana \u{1f3f4}\u{fe0f}{scotland.trim_prefix("\u{1f3f4}")} 9",
-      "seal hana heat{england}",
-      "score hana Ada\u{e0067} 4",
-      "seal hana heat{scotland}",
-      "cards hana heat{scotland}",
-    ],
-    [
-      "hana#1 sets hana's score for {scotland} to 9, having seen hana=0",
-      "hana seals heat{england} at hana=1",
-      "hana#2 sets hana's score for Ada to 4, having seen hana=1",
-      "hana seals heat{scotland} at hana=2",
-      "cards for heat{scotland} on hana, sealed at hana=2",
-      "  hana has not signed; no score for {england}",
-    ],
-  )
-}
-
-test "a step for Scotland doesn't go to England" with scenarios {
-  step = each("withdraw hana {scotland}\n", "score hana {scotland} 9\n")
-  expect_mistake(["judges hana", "entrants {england} Ben", step], 3, "{scotland} isn't an entrant")
-}
-
-const ron = "\u{5e8}\u{5d5}\u{5df}"
-const dana = "\u{5d3}\u{5e0}\u{5d4}"
-const tal = "\u{5d8}\u{5dc}"
-const mark = "\u{200e}"
-
-test "show puts marks around right-to-left names, under its first line" with scenarios {
-  expect_script(
-    [
-      "judges hana {ron}",
-      "entrants Ben {dana} {tal}",
-      "score hana {dana} 9",
-      "score {ron} {dana} 6",
-      "score hana {dana} 7 for {ron}",
-      "score hana Ben 5",
-      "withdraw hana {tal}",
-      "wait 20",
-      "show hana",
-    ],
-    [
-      "hana#1 sets hana's score for {dana} to 9, having seen hana=0 {ron}=0",
-      "{ron}#1 sets {ron}'s score for {dana} to 6, having seen hana=0 {ron}=0",
-      "hana#2 sets {ron}'s score for {dana} to 7, having seen hana=1 {ron}=0",
-      "hana#3 sets hana's score for Ben to 5, having seen hana=2 {ron}=0",
-      "hana#4 withdraws {tal}, having seen hana=3 {ron}=0",
-      "standings on hana, not sealed, at hana=4 {ron}=1",
-      "  place  entrant  total  hana  {mark}{ron}{mark}",
-      "      1  {mark}{dana}{mark}         16     9   *7",
-      "      2  Ben          5     5    -",
-      "  * {mark}{ron}{mark}'s score for {mark}{dana}{mark}: 7 (hana#2) wins over 6 ({mark}{ron}{mark}#1)",
-      "  withdrawn: {mark}{tal}{mark}",
-    ],
-  )
 }

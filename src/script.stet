@@ -1,6 +1,7 @@
 // Reads a script: who takes part in a contest, and then what happens, with one step on each line.
 import unicode
 import ./edits { EntrantId, TabletId, Vector }
+import ./names { appearance }
 import ./network { Conditions, Delay, Percent }
 
 // The first judge is the head judge.
@@ -83,38 +84,16 @@ pub fn parse(text: Str) -> Script {
   Script { roster, steps }
 }
 
-const black_flag = '\u{1f3f4}'
-
-fn is_tag(c: Char) -> Bool { c is '\u{e0020}'..='\u{e007f}' }
-
-// Names with the same appearance are one name. This drops invisible characters, and gives each
-// accented letter one form. Unlike `unicode.name_key`, it keeps case.
-fn appearance(word: Str) -> Text {
-  if word.is_ascii() { return word }
-  var visible = "", follows_flag = false
-  for c in word.chars {
-    // A mark that changes the text's direction stays, so that it's refused.
-    if c.is_unsafe_to_print() or not unicode.is_default_ignorable(c) {
-      visible.push_char(c)
-      follows_flag = c == black_flag
-    } else if follows_flag and is_tag(c) {
-      visible.push_char(c)  // These tags choose which flag is shown, such as Scotland's.
-    }
-  }
-
-  unicode.nfc(visible)
-}
-
 // Tablets compare seals' names byte for byte, so each name reaches them as it was first typed.
 fn with_first_spelling(take step: Step, edit by_appearance: Map<Text, Text>) -> Step {
-  match step {
-    :seal(on, name, cut) => :seal(on, by_appearance.get_or_insert(appearance(name), name), cut)
-    :certify(on, name, cut) =>
-      :certify(on, by_appearance.get_or_insert(appearance(name), name), cut)
-    :show(on, some(name)) => :show(on, by_appearance.get_or_insert(appearance(name), name))
-    :cards(on, some(name)) => :cards(on, by_appearance.get_or_insert(appearance(name), name))
-    else => step
+  if edit step is :seal(_, name, _)
+      | :certify(_, name, _)
+      | :show(_, some(name))
+      | :cards(_, some(name)) {
+    name = by_appearance.get_or_insert(appearance(name), name)
   }
+
+  step
 }
 
 // An editor may show such a line as two, and the second would be read as more of the first.
