@@ -1,4 +1,5 @@
-// These tests run the real main on a simulated machine.
+// Tests the command line, by running the real main on a simulated machine. The helpers at the top
+// play a script in that way, for the tests of each subject, such as sealing.tests.
 import server/scenarios { CommandResult, run_command }
 import ./audit { Breach }
 
@@ -36,76 +37,11 @@ test "the example" with scenarios {
   })
 }
 
-test "a script that can't be read isn't started" with scenarios {
-  expect_mistake(["judges bo", "entrants Ada", "score bo Ada 1", "wait"], 4, "expected wait TICKS")
-}
-
 test "a script that can't be found is reported" with scenarios {
   with_tool(() => {
     expect run_command("play x")
       == CommandResult { exit_code: 2, stderr: "tablets: \"x\": no such file or folder\n" }
   })
-}
-
-test "a word like #12 is refused, and nothing is played" with scenarios {
-  scored = "entrants Ada Ben\nscore bo Ada 5\nscore bo Ben 9\nwait 20"
-  (lines, line_number, word) = each(
-    ("entrants Ada #12 Ben\nshow hana\n", 2, "#12"),
-    ("{scored}\nseal hana round #2 bo=1\n", 6, "#2"),
-  )
-  message = "{word} can't start with #, and a comment needs a space after its #"
-  expect_mistake(["judges hana bo", lines], line_number, message)
-}
-
-test "a comment is a whole line, or follows a # that stands alone" with scenarios {
-  expect_script(
-    [
-      "#Heat two",
-      "judges hana bo # the panel, #1 is head",
-      "entrants Ada no#12 #",
-      "  #score bo Ada 5",
-      "score hana no#12 4\t#\tfrom slip #7",
-      "seal hana round#2 hana=1",
-      "show hana round#2\n",
-    ],
-    [
-      "hana#1 sets hana's score for no#12 to 4, having seen hana=0 bo=0",
-      "hana seals round#2 at hana=1 bo=0",
-      "round#2 on hana, sealed at hana=1 bo=0",
-      "  place  entrant  total  hana  bo",
-      "      1  no#12        4     4   -",
-      "      2  Ada          0     -   -",
-    ],
-  )
-}
-
-test "a stray carriage return is refused, and nothing is played" with scenarios {
-  (lines, line_number) = each(
-    ("\nscore hana Ada 5\n# late slip\rscore hana Ben 9\nseal hana final\nshow hana final", 4),
-    ("\rsync\nshow hana", 2),
-  )
-  message = "it has an unusual line ending"
-  expect_mistake(["judges hana", "entrants Ada Ben{lines}\n"], line_number, message)
-}
-
-test "an unusual line ending with only spaces on one side does no harm" with scenarios {
-  expect_script(
-    [
-      "judges hana\r",
-      "entrants Ada Ben\r\r",
-      "\u{c}",
-      "# late slip\u{2028} ",
-      "\rscore hana Ben 9 # checked\r",
-      "show hana\r",
-    ],
-    [
-      "hana#1 sets hana's score for Ben to 9, having seen hana=0",
-      "standings on hana, not sealed, at hana=1",
-      "  place  entrant  total  hana",
-      "      1  Ben          9     9",
-      "      2  Ada          0     -",
-    ],
-  )
 }
 
 test "random runs, and the options that can't go together" with scenarios {

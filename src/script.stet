@@ -1,6 +1,8 @@
 // Reads a script: who takes part in a contest, and then what happens, with one step on each line.
-import unicode
+// This is the grammar. lexer.stet finds a line's words, and names.stet says which names are the
+// same.
 import ./edits { EntrantId, TabletId, Vector }
+import ./lexer { Invalid }
 import ./names { appearance }
 import ./network { Conditions, Delay, Percent }
 
@@ -31,8 +33,6 @@ pub data Script { roster: Roster, steps: List<Step> }
 
 pub data Mistake { line_number: Int, message: Text }
 
-pub data Invalid { message: Text }
-
 const default_sync_ticks = 10_000
 
 table Keyword | usage: Str {
@@ -56,15 +56,12 @@ table Keyword | usage: Str {
 pub fn parse(text: Str) -> Script {
   var roster = Roster { judges: [], entrants: [] }, steps = List<Step>()
   var directory = Directory.new(roster), seal_names = Map<Text, Text>()
-  lines = text.trim_prefix("\u{feff}").lines()
+  lines = lexer.lines_of(text)
   for index, line in lines {
     {
-      if has_inner_line_ending(line) { fail Invalid { message: "it has an unusual line ending" } }
-      words = words_before_comment(line)
+      words = lexer.words_of(line)
       if words.is_empty() { continue }
-      if words.any(word => word.chars.any(c => c.is_unsafe_to_print())) {
-        fail Invalid { message: "it has a character that can't be shown" }
-      } else if roster.judges.is_empty() {
+      if roster.judges.is_empty() {
         roster.judges = parse_names("judges", words)
       } else if roster.entrants.is_empty() {
         roster.entrants = parse_names("entrants", words)
@@ -94,36 +91,6 @@ fn with_first_spelling(take step: Step, edit by_appearance: Map<Text, Text>) -> 
   }
 
   step
-}
-
-// An editor may show such a line as two, and the second would be read as more of the first.
-fn has_inner_line_ending(line: Str) -> Bool {
-  unicode.trim(line).chars
-    .any(c => c is '\r' | '\u{b}' | '\u{c}' | '\u{85}' | '\u{2028}' | '\u{2029}')
-}
-
-// Any kind of space ends a word. The rarer line endings don't, so that they're refused.
-fn is_separator(c: Char) -> Bool {
-  c is '\t' | '\r' | '\u{c}' or (c.is_space() and not c.is_unsafe_to_print())
-}
-
-// A comment is a line that starts with #, or follows a # that stands alone. If `#2` or `round#2`
-// began one, a seal could lose the rest of its name and its cut.
-fn words_before_comment(line: Str) -> List<Str> {
-  var words = List<Str>()
-  for word in unicode.split_where(line, c => is_separator(c)) {
-    visible = appearance(word)
-    if visible.strip_prefix("#") is some(rest) {
-      if words.is_empty() or rest.chars.all(c => unicode.is_default_ignorable(c)) { break }
-      fail Invalid {
-        message: "{visible} can't start with #, and a comment needs a space after its #",
-      }
-    }
-
-    if not visible.is_empty() { words.push(word) }
-  }
-
-  words
 }
 
 fn parse_names(keyword: Str, words: [Str]) -> List<Text> {

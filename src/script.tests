@@ -1,5 +1,5 @@
-import random
-import ./names { invisibles, pick, spaces }
+import server/scenarios
+import ./main { expect_mistake }
 
 const header = "judges hana bo cy  # The first is the head judge.\n\nentrants Ada Ben\n"
 
@@ -46,12 +46,6 @@ test mistake_in {
   "judges bo\nentrants"            => "2: expected entrants NAME..."
   "judges bo bo"                   => "1: bo is listed twice"
   "judges b=o"                     => "1: the name b=o can't have an = in it"
-  "judges b\u{1b}o"                => "1: it has a character that can't be shown"
-  "judges bo\u{2028}cy"            => "1: it has an unusual line ending"
-  "judges bo\u{2028}"              => "1: it has a character that can't be shown"
-  "judges bo\r\u{200b}"            => "1: it has an unusual line ending"
-  "judges \u{202e} bo"             => "1: it has a character that can't be shown"
-  "judges bo \u{202e}# yc"         => "1: it has a character that can't be shown"
   header + "dance"                 => "4: dance isn't a step"
   header + "split"                 => "4: expected split TABLET..."
   header + "score di Ada 1"        => "4: di isn't a judge"
@@ -68,112 +62,6 @@ test mistake_in {
   header + "network delay=0"       => "4: the delay has to be at least 1"
 }
 
-// A script with every form of line.
-const every_form: List<Text> = [
-  "judges hana bo cy",
-  "entrants Ada Ben",
-  "score bo Ada 1",
-  "score bo Ada 1 for cy",
-  "sign bo",
-  "withdraw hana Ben",
-  "seal hana final",
-  "seal hana final hana=1 bo=2",
-  "certify hana final",
-  "certify hana final hana=1 bo=2",
-  "show bo",
-  "show bo final",
-  "cards bo",
-  "cards bo final",
-  "log bo",
-  "network",
-  "network loss=1 repeat=2 delay=3",
-  "split bo cy",
-  "join bo cy",
-  "wait 1",
-  "sync",
-  "sync 1",
-  "crash bo",
-  "crash bo saving 1",
-  "restart bo",
-]
-
-fn with_line(index: Size, line: Str) -> Text {
-  var lines = copy every_form
-  lines[index] = line
-  lines.join("\n")
-}
-
-// Puts invisible characters around each of the word's own, and a space of any kind before it.
-fn disguised(word: Str, edit rng: random.Rng) -> Text {
-  var text = pick(spaces, edit rng) + pick(invisibles, edit rng)
-  for c in word.chars { text.add("{c}" + pick(invisibles, edit rng)) }
-  text
-}
-
-test "no word is ignored unless it's in a comment" (seed: Int) {
-  var rng = random.new(seed)
-  plain = parse(every_form.join("\n"))
-  for index, line in every_form {
-    words = line.words().list()
-    for at in 1..=words.size {
-      extra = pick(["", "#", "##", "x#"], edit rng) + pick(["7", "x", "cy=7", "#", "!"], edit rng)
-      if extra == "#" { continue }
-      longer = "{words[..at].join(" ")}{disguised(extra, edit rng)} {words[at..].join(" ")}"
-      text = with_line(index, longer)
-      expect mistake_in(text) != "none" or parse(text) != plain
-      if extra.starts_with("#") {
-        expect mistake_in(text)
-          == "{index + 1}: {extra} can't start with #, and a comment needs a space after its #"
-      }
-    }
-  }
-}
-
-test "a comment changes nothing, whatever it says" (remark: Text, seed: Int) {
-  var rng = random.new(seed)
-  plain = parse(every_form.join("\n"))
-  var said = remark.replace("\n", " ")
-  for ending in unusual_endings { said = said.replace(ending, " ") }
-  for index, line in every_form {
-    hash = disguised("#", edit rng) + pick(["", "", "\u{200f}"], edit rng)
-    expect parse(with_line(index, line + hash)) == plain
-    expect parse(with_line(index, "{line}{hash}{pick(spaces, edit rng)}#1 {said}")) == plain
-    expect parse(with_line(index, "{hash}{said}\n{line}")) == plain
-  }
-}
-
-const unusual_endings: List<Text> = ["\r", "\u{b}", "\u{c}", "\u{85}", "\u{2028}", "\u{2029}"]
-
-// Up to two spaces of any kind, which include the unusual line endings.
-fn any_padding(edit rng: random.Rng) -> Text {
-  choices = unusual_endings + [" ", "\t", "\u{a0}", "\u{3000}"]
-  List.filled_by(rng.below(3), _ => pick(choices, edit rng)).join("")
-}
-
-test "no step is lost to a line ending" (seed: Int) {
-  var rng = random.new(seed)
-  for index, line in every_form {
-    earlier = every_form[..index].map(step => step + pick(["\n", "\r\n"], edit rng)).join("")
-    for ending in unusual_endings {
-      for first in ["#", "# slip", "{line} # slip", line] {
-        gap = any_padding(edit rng) + ending + any_padding(edit rng)
-        expect mistake_in("{earlier}{first}{gap}{pick(every_form, edit rng)}\n")
-          == "{index + 1}: it has an unusual line ending"
-      }
-    }
-  }
-}
-
-test "a line ending with only spaces on one side isn't a mistake in itself" (seed: Int) {
-  var rng = random.new(seed)
-  plain = parse(every_form.join("\n"))
-  for index, line in every_form {
-    start = pick(["\r", "\u{c}", " \r\u{a0}\r "], edit rng)
-    expect parse(with_line(index, "{start}{line} # slip{any_padding(edit rng)}")) == plain
-    expect parse(with_line(index, "{line}{start}")) == plain
-    for ending in ["\u{b}", "\u{85}", "\u{2028}", "\u{2029}"] {
-      expect mistake_in(with_line(index, pick([ending + line, line + ending], edit rng)))
-        == "{index + 1}: it has a character that can't be shown"
-    }
-  }
+test "a script that can't be read isn't started" with scenarios {
+  expect_mistake(["judges bo", "entrants Ada", "score bo Ada 1", "wait"], 4, "expected wait TICKS")
 }
