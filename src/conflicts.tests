@@ -1,6 +1,6 @@
 import server/scenarios
 import ./edits { entry }
-import ./main { expect_play }
+import ./main { expect_play, expect_script }
 
 // The winning points, followed by the losing ones.
 fn outcome(rivals: [Entry]) -> List<Int> {
@@ -59,6 +59,52 @@ test "every loser is shown, and stays in the log once the conflict is settled" w
       "  bo#1 sets cy's score for Ada to 1, having seen hana=0 bo=0 cy=0",
       "  cy#1 sets cy's score for Ada to 2, having seen hana=0 bo=0 cy=0",
       "  cy#2 sets cy's score for Ada to 4, having seen hana=1 bo=1 cy=1",
+    ],
+  )
+}
+
+test "a seal keeps its conflicts, though a later edit settles one in the standings" with scenarios {
+  expect_script(
+    [
+      "judges hana bo cy di",
+      "entrants Ada Ben Cleo Dov",
+      "score di Ada 1 for cy",
+      "score bo Ada 2 for cy",
+      "score cy Ada 6",
+      "score di Cleo 9 for hana",
+      "score bo Cleo 6 for hana",
+      "score di Ben -2",
+      "wait 20",
+      "seal hana final",
+      "score hana Ada 7 for cy",
+      "wait 20",
+      "show di final",
+      "show di",
+    ],
+    [
+      "di#1 sets cy's score for Ada to 1, having seen hana=0 bo=0 cy=0 di=0",
+      "bo#1 sets cy's score for Ada to 2, having seen hana=0 bo=0 cy=0 di=0",
+      "cy#1 sets cy's score for Ada to 6, having seen hana=0 bo=0 cy=0 di=0",
+      "di#2 sets hana's score for Cleo to 9, having seen hana=0 bo=0 cy=0 di=1",
+      "bo#2 sets hana's score for Cleo to 6, having seen hana=0 bo=1 cy=0 di=0",
+      "di#3 sets di's score for Ben to -2, having seen hana=0 bo=0 cy=0 di=2",
+      "hana seals final at hana=0 bo=2 cy=1 di=3",
+      "hana#1 sets cy's score for Ada to 7, having seen hana=0 bo=2 cy=1 di=3",
+      "final on di, sealed at hana=0 bo=2 cy=1 di=3",
+      "  place  entrant  total  hana  bo  cy  di",
+      "      1  Ada          6     -   -  *6   -",
+      "      1  Cleo         6    *6   -   -   -",
+      "      3  Dov          0     -   -   -   -",
+      "      4  Ben         -2     -   -   -  -2",
+      "  * cy's score for Ada: 6 (cy#1) wins over 2 (bo#1) and 1 (di#1)",
+      "  * hana's score for Cleo: 6 (bo#2) wins over 9 (di#2)",
+      "standings on di, not sealed, at hana=1 bo=2 cy=1 di=3",
+      "  place  entrant  total  hana  bo  cy  di",
+      "      1  Ada          7     -   -   7   -",
+      "      2  Cleo         6    *6   -   -   -",
+      "      3  Dov          0     -   -   -   -",
+      "      4  Ben         -2     -   -   -  -2",
+      "  * hana's score for Cleo: 6 (bo#2) wins over 9 (di#2)",
     ],
   )
 }

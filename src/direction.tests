@@ -41,6 +41,35 @@ test "show puts marks around right-to-left names, under its first line" with sce
   )
 }
 
+test "wide names line up, and a right-to-left name has no marks outside a ranking" with scenarios {
+  li = "\u{674e}\u{660e}"
+  taro = "\u{5c71}\u{7530}\u{592a}\u{90ce}"
+  ali = "\u{639}\u{644}\u{64a}"
+  expect_script(
+    [
+      "judges {li}",
+      "entrants Zo\u{eb} {ali} {taro}",
+      "score {li} {taro} 12",
+      "score {li} Zo\u{eb} 7",
+      "seal {li} {ali}",
+      "show {li} {ali}",
+      "cards {li} {ali}",
+    ],
+    [
+      "{li}#1 sets {li}'s score for {taro} to 12, having seen {li}=0",
+      "{li}#2 sets {li}'s score for Zo\u{eb} to 7, having seen {li}=1",
+      "{li} seals {ali} at {li}=2",
+      "{ali} on {li}, sealed at {li}=2",
+      "  place  entrant   total  {li}",
+      "      1  {taro}     12    12",
+      "      2  Zo\u{eb}           7     7",
+      "      3  {mark}{ali}{mark}           0     -",
+      "cards for {ali} on {li}, sealed at {li}=2",
+      "  {li} has not signed; no score for {ali}",
+    ],
+  )
+}
+
 // Characters of the direction classes R, AL and AN, from each block that has them.
 const right_to_left =
   "\u{5be}\u{5d3}\u{600}\u{608}\u{60b}\u{60d}\u{61f}\u{639}\u{640}\u{660}\u{669}"

@@ -13,6 +13,16 @@ test mistake_in {
   "judges bo \u{202e}# yc" => "1: it has a character that can't be shown"
 }
 
+test "a name that's copied from a ranking with its marks is refused" with scenarios {
+  lines = ["judges hana bo", "entrants Ada", "score hana Ada 5", "score bo \u{200e}Ada\u{200e} 6\n"]
+  expect_mistake(lines, 4, "it has a character that can't be shown")
+}
+
+test "a line with several faults is refused for its line ending, and then for its #" {
+  expect mistake_in("judges b\u{1b}o #1 cy\rdi") == "1: it has an unusual line ending"
+  expect mistake_in("judges b\u{1b}o #1 cy").starts_with("1: #1 can't start with #")
+}
+
 // A script with every form of line.
 const every_form: List<Text> = [
   "judges hana bo cy",

@@ -37,6 +37,35 @@ test "the example" with scenarios {
   })
 }
 
+test "a file may have a byte-order mark, CR LF and any kind of space, and case counts"
+    with scenarios {
+  lines = [
+    "\u{feff}judges\u{a0}hana",
+    "entrants\tAda\u{3000}ada",
+    "score hana ada 3",
+    "seal hana final",
+    "score hana Ada 4",
+    "seal hana Final",
+    "show hana final",
+    "show hana FINAL",
+  ]
+  output = [
+    "hana#1 sets hana's score for ada to 3, having seen hana=0",
+    "hana seals final at hana=1",
+    "hana#2 sets hana's score for Ada to 4, having seen hana=1",
+    "hana seals Final at hana=2",
+    "final on hana, sealed at hana=1",
+    "  place  entrant  total  hana",
+    "      1  ada          3     3",
+    "      2  Ada          0     -",
+    "hana holds no seal named FINAL",
+  ]
+  with_tool(() => {
+    scenarios.write_file("heat.txt", lines.join("\r\n") + "\r\n")
+    expect run_command("play heat.txt") == CommandResult { stdout: output.join("\n") + "\n" }
+  })
+}
+
 test "a script that can't be found is reported" with scenarios {
   with_tool(() => {
     expect run_command("play x")
@@ -83,6 +112,18 @@ test "a long run prints the same with either audit" with scenarios {
       stdout: "seed 1: ok, 988 edits, 5 seals, 169 crashes, "
         + "14,345 messages (4,678 repeated, 10,759 lost)\n",
     }
+  })
+}
+
+test "each seed with --signing prints what it always has" with scenarios {
+  output = [
+    "seed 7: ok, 205 edits, 5 seals, 35 crashes, 2,659 messages (562 repeated, 2,268 lost)",
+    "seed 8: ok, 224 edits, 5 seals, 32 crashes, 2,936 messages (529 repeated, 1,591 lost)",
+    "seed 9: ok, 209 edits, 5 seals, 33 crashes, 2,804 messages (68 repeated, 1,392 lost)",
+  ]
+  with_tool(() => {
+    expect run_command("random --signing --seed 7 --runs 3 --steps 600")
+      == CommandResult { stdout: output.join("\n") + "\n" }
   })
 }
 

@@ -1,4 +1,6 @@
+import server/scenarios
 import ./edits { entry }
+import ./main { expect_script }
 
 // Each row's place, entrant and total, in a contest with two judges.
 fn outline(counted: [Entry], entrant_count: Size, withdrawn: [EntrantId] = []) -> Text {
@@ -27,4 +29,28 @@ test "only the winner of a conflict is added" {
 test "a total can be larger than any one score can" {
   most = Int.max_value()
   expect outline([entry(0, [0, 0], most), entry(1, [0, 0], most)], 1) == "1:0=18446744073709551614"
+}
+
+test "the largest and the smallest totals are shown in full" with scenarios {
+  expect_script(
+    [
+      "judges hana bo",
+      "entrants Ada Ben",
+      "score hana Ada -9223372036854775808",
+      "score hana Ada -9223372036854775808 for bo",
+      "score hana Ben 9223372036854775807",
+      "score hana Ben 9223372036854775807 for bo",
+      "show hana",
+    ],
+    [
+      "hana#1 sets hana's score for Ada to -9223372036854775808, having seen hana=0 bo=0",
+      "hana#2 sets bo's score for Ada to -9223372036854775808, having seen hana=1 bo=0",
+      "hana#3 sets hana's score for Ben to 9223372036854775807, having seen hana=2 bo=0",
+      "hana#4 sets bo's score for Ben to 9223372036854775807, having seen hana=3 bo=0",
+      "standings on hana, not sealed, at hana=4 bo=0",
+      "  place  entrant                  total                  hana                    bo",
+      "      1  Ben       18446744073709551614   9223372036854775807   9223372036854775807",
+      "      2  Ada      -18446744073709551616  -9223372036854775808  -9223372036854775808",
+    ],
+  )
 }
