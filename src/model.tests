@@ -2,10 +2,11 @@
 // reads an edit's vector: it notes which edits were on the author's disk at the time.
 import random
 import ./cards { Card, Flaws }
+import ./cuts { Gap }
 import ./edits { Edit }
 import ./network { Conditions }
 import ./ranking { Ranking }
-import ./venue { Venue }
+import ./venue { Outcome, Venue }
 
 const judge_count = 4
 const entrant_count = 3
@@ -174,38 +175,43 @@ fn Model.enter_score(
   if is_saved { @entries.push(Entry { id, seen, judge, entrant, points }) }
 }
 
+// A tablet that doesn't refuse either crashes, or confirms what it has saved.
+fn is_accepted(outcome: Outcome, is_saved: Bool) -> Bool {
+  outcome is :crashed(_) or (outcome is :confirmed(_) and is_saved)
+}
+
 fn Model.sign(edit self, edit venue: Venue, on: Size) {
   running = venue.devices[on].tablet else return
   shown = lines_of(running.ledger.ranking_at(running.ledger.vector()))
   (id, seen) = (@next_id(on), saved_ids(venue, on))
   flaws = @card(seen, on).flaws
-  outcome = venue.sign(on)
-  is_saved = saved_ids(venue, on).has(id)
   if flaws == Flaws {} {
-    expect outcome == :crashed or (outcome is :confirmed(_) and is_saved)
+    outcome = venue.sign(on)
+    expect is_accepted(outcome, saved_ids(venue, on).has(id))
   } else {
-    expect outcome == :flawed(flaws) and not is_saved
+    expect venue.sign(on) fails given and given == flaws
+    expect not saved_ids(venue, on).has(id)
   }
 
-  if is_saved { @signings.push(Signing { id, seen, shown }) }
+  if saved_ids(venue, on).has(id) { @signings.push(Signing { id, seen, shown }) }
 }
 
 fn Model.withdraw(edit self, edit venue: Venue, on: Size, entrant: Size) {
   was = copy venue.devices[on].tablet else return
   (id, seen) = (@next_id(on), saved_ids(venue, on))
-  outcome = venue.withdraw(on, entrant)
-  is_saved = saved_ids(venue, on).has(id)
   if on != 0 {
-    expect outcome == :withdrawal_refused(entrant, :not_head) and not is_saved
+    expect venue.withdraw(on, entrant) fails :not_head
+    expect not saved_ids(venue, on).has(id)
   } else if @withdrawings.first_where(made => made.entrant == entrant) is some(first) {
-    expect outcome is :withdrawal_refused(_, :already_withdrawn(given))
+    expect venue.withdraw(on, entrant) fails :already_withdrawn(given)
       and id_of(:withdrawal(given)) == first.id
-    expect not is_saved
+    expect not saved_ids(venue, on).has(id)
   } else {
-    expect outcome == :crashed or (outcome is :confirmed(_) and is_saved)
+    outcome = venue.withdraw(on, entrant)
+    expect is_accepted(outcome, saved_ids(venue, on).has(id))
   }
 
-  if is_saved { @withdrawings.push(Withdrawing { id, seen, entrant }) }
+  if saved_ids(venue, on).has(id) { @withdrawings.push(Withdrawing { id, seen, entrant }) }
 
   // No card that was signed is now unsigned.
   now = venue.devices[on].tablet else return
@@ -233,16 +239,16 @@ fn Model.certify(edit self, edit venue: Venue, edit rng: random.Rng) {
   cut = List.filled_by(judge_count, author => Size(counted.count(id => id.0 == author)))
   unsigned = @cards(counted).filter(card => not card.is_signed())
   saved_before = venue.devices[0].journal.size
-  outcome = venue.seal(0, name, cut, certifies: true)
-  is_saved = venue.devices[0].journal.size > saved_before
-  if outcome == :down { return }
-  if unsigned.is_empty() {
-    expect outcome == :crashed or (outcome is :confirmed(_) and is_saved)
-  } else {
-    expect outcome is :refused(:unsigned(given)) and card_lines_of(given) == unsigned
-    expect not is_saved
+  outcome = venue.seal(0, name, cut, certifies: true) catch refusal {
+    expect not unsigned.is_empty()
+    expect refusal is :unsigned(given) and card_lines_of(given) == unsigned
+    expect venue.devices[0].journal.size == saved_before
+    return
   }
 
+  if outcome == :down { return }
+  is_saved = venue.devices[0].journal.size > saved_before
+  expect unsigned.is_empty() and is_accepted(outcome, is_saved)
   if not is_saved { return }
   @note_seal(name, counted)
   @certified_count += 1
@@ -279,31 +285,33 @@ fn Model.seal(edit self, edit venue: Venue, name: Str, edit rng: random.Rng) {
     .flat_map(id => @seen_by(id).filter(seen => not counted.has(seen)))
   is_allowed = absent.is_empty() and outside.is_empty() and not @sealed.has(name)
   saved_before = venue.devices[0].journal.size
-  match venue.seal(0, name, cut) {
-    :confirmed(_) => expect is_allowed and venue.devices[0].journal.size > saved_before
-    :crashed => expect is_allowed
-    :down => {}
-    :flawed(_) => panic("only a signature is refused for its flaws")
-    :withdrawal_refused(..) => panic("a seal isn't a withdrawal")
-    :refused(:incomplete(gaps)) => {
-      var named_absent = Set<Id>(), named_outside = Set<Id>()
-      for gap in gaps {
-        match gap {
-          :absent(span) => for at in span.start..span.end {
-            named_absent.add((span.author, at + 1))
-          }
-          :outside(_, span) => for at in span.start..span.end {
-            named_outside.add((span.author, at + 1))
-          }
-        }
-      }
-
-      expect not is_allowed and named_absent == Set.of(absent) and named_outside == Set.of(outside)
+  outcome = venue.seal(0, name, cut) catch refusal {
+    if refusal is :incomplete(gaps) {
+      expect not is_allowed and ids_named_by(gaps) == (Set.of(absent), Set.of(outside))
+    } else {
+      expect refusal is :name_taken(_) and @sealed.has(name)
     }
-    :refused(why) => expect why is :name_taken(_) and @sealed.has(name)
+
+    expect venue.devices[0].journal.size == saved_before
+    return
   }
 
-  if venue.devices[0].journal.size > saved_before { @note_seal(name, counted) }
+  is_saved = venue.devices[0].journal.size > saved_before
+  expect outcome == :down or (is_allowed and is_accepted(outcome, is_saved))
+  if is_saved { @note_seal(name, counted) }
+}
+
+// The edits that are said to be absent, and those that are said to be outside the cut.
+fn ids_named_by(gaps: [Gap]) -> (Set<Id>, Set<Id>) {
+  var absent = Set<Id>(), outside = Set<Id>()
+  for gap in gaps {
+    match gap {
+      :absent(span) => for at in span.start..span.end { absent.add((span.author, at + 1)) }
+      :outside(_, span) => for at in span.start..span.end { outside.add((span.author, at + 1)) }
+    }
+  }
+
+  (absent, outside)
 }
 
 fn Model.check(self, venue: Venue, on: Size) {

@@ -1,7 +1,7 @@
 // Carries out a script's steps, and says what came of each.
 import ./edits { TabletId, head }
 import ./ledger { Ledger }
-import ./report
+import ./report { section }
 import ./script { Roster, Step }
 import ./venue { Outcome, Venue, comes_after }
 
@@ -23,33 +23,36 @@ pub fn Contest.perform(edit self, step: Step) -> List<Text> {
   match step {
     :score(on, judge, entrant, points) => {
       outcome = @venue.enter_score(on, judge, entrant, points)
-      return [@outcome_text(on, "the score", outcome)]
+      return [report.outcome_text(@roster, on, outcome)]
     }
     :sign(on) => {
-      outcome = @venue.sign(on)
-      return [@outcome_text(on, "the signature", outcome)]
+      outcome = @venue.sign(on) catch flaws {
+        return [report.sign_refusal_text(@roster, on, flaws)]
+      }
+
+      return [report.outcome_text(@roster, on, outcome)]
     }
     :withdraw(on, entrant) => {
-      outcome = @venue.withdraw(on, entrant)
-      return [@outcome_text(on, "the withdrawal", outcome)]
+      outcome = @venue.withdraw(on, entrant) catch refusal {
+        return [report.withdrawal_refusal_text(@roster, on, entrant, refusal)]
+      }
+
+      return [report.outcome_text(@roster, on, outcome)]
     }
     :seal(on, name, cut) | :certify(on, name, cut) => {
-      running = @venue.devices[on].tablet else return [@down_text(on)]
-      certifies = step is :certify(..)
-      outcome = @venue.seal(on, name, cut else running.ledger.vector(), certifies)
-      heading = @outcome_text(on, name, outcome)
-      return section(heading, @lines_under_seal(on, certifies, outcome))
+      running = @venue.devices[on].tablet else return [report.down_text(@roster, on)]
+      return @seal(on, name, cut else running.ledger.vector(), certifies: step is :certify(..))
     }
     :show(on, name) => {
-      running = @venue.devices[on].tablet else return [@down_text(on)]
+      running = @venue.devices[on].tablet else return [report.down_text(@roster, on)]
       return @show(@roster.judges[on], running.ledger, name)
     }
     :cards(on, name) => {
-      running = @venue.devices[on].tablet else return [@down_text(on)]
+      running = @venue.devices[on].tablet else return [report.down_text(@roster, on)]
       return @cards(@roster.judges[on], running.ledger, name)
     }
     :log(on) => {
-      running = @venue.devices[on].tablet else return [@down_text(on)]
+      running = @venue.devices[on].tablet else return [report.down_text(@roster, on)]
       return @log(@roster.judges[on], running.ledger)
     }
     :restart(on) => {
@@ -87,7 +90,7 @@ fn Contest.left_out_lines(self) -> List<Text> {
   var lines = List<Text>()
   for on, tablet in @roster.judges {
     if not @venue.is_up(on) {
-      lines.push(@down_text(on))
+      lines.push(report.down_text(@roster, on))
     } else if not @venue.network.connects(on, head) {
       lines.push("{tablet} is out of contact with {@roster.judges[head]}")
     }
@@ -96,37 +99,28 @@ fn Contest.left_out_lines(self) -> List<Text> {
   lines
 }
 
-fn Contest.down_text(self, on: TabletId) -> Text { "{@roster.judges[on]} is down" }
+fn Contest.seal(edit self, on: TabletId, name: Str, cut: [Size], certifies: Bool) -> List<Text> {
+  // Only a confirmed `certify` says what's left out, and it always does.
+  claim (report.uncounted_lines called) == (certifies and Venue.seal returned :confirmed(_))
 
-fn Contest.outcome_text(self, on: TabletId, subject: Str, outcome: Outcome) -> Text {
-  tablet = @roster.judges[on]
-  match outcome {
-    :confirmed(:edited(change)) => report.edit_text(@roster, change)
-    :confirmed(:sealed(seal)) =>
-      "{tablet} seals {seal.name} at {report.vector_text(@roster, seal.cut)}"
-    :refused(why) => "{tablet} refuses to seal {subject}: {report.refusal_text(@roster, why)}"
-    :flawed(flaws) => "{tablet} refuses to sign: {report.flaws_text(@roster, flaws)}"
-    :withdrawal_refused(entrant, why) =>
-      "{tablet} refuses to withdraw {@roster.entrants[entrant]}: "
-        + report.withdrawal_refusal_text(@roster, why)
-    :down => @down_text(on)
-    :crashed => "{tablet} crashes before confirming {subject}"
+  outcome = @venue.seal(on, name, cut, certifies) catch refusal {
+    return report.seal_refusal_lines(@roster, on, name, refusal)
   }
+
+  section(report.outcome_text(@roster, on, outcome), @lines_under_seal(on, certifies, outcome))
 }
 
 fn Contest.lines_under_seal(self, on: TabletId, certifies: Bool, outcome: Outcome) -> List<Text> {
-  // A confirmed `certify` puts into words what its own cut leaves out, and nothing else does.
-  claim (report.uncounted_lines called) == (certifies and outcome is :confirmed(:sealed(_)))
+  // What's put into words is just what the new seal's own cut leaves out.
   claim before report.uncounted_lines(_, named) {
     outcome is :confirmed(:sealed(made)) and named == @ledger_of(on).left_out_of(made.cut)
   }
 
-  match outcome {
-    :confirmed(:sealed(made)) if certifies =>
-      report.uncounted_lines(@roster, @ledger_of(on).left_out_of(made.cut))
-    :refused(:unsigned(unsigned)) => report.card_lines(@roster, unsigned)
-    else => []
+  if certifies and outcome is :confirmed(:sealed(made)) {
+    return report.uncounted_lines(@roster, @ledger_of(on).left_out_of(made.cut))
   }
+
+  []
 }
 
 fn Contest.show(self, tablet: Str, held: Ledger, name: Text?) -> List<Text> {
@@ -182,8 +176,4 @@ fn Contest.log(self, tablet: Str, held: Ledger) -> List<Text> {
     changes.map(change => report.edit_text(@roster, change))
       + held.seals.map(seal => "{seal.name} at {report.vector_text(@roster, seal.cut)}"),
   )
-}
-
-fn section(take heading: Text, body: [Text]) -> List<Text> {
-  [heading] + body.map(line => "  {line}")
 }

@@ -5,10 +5,16 @@ import ./cards { Card, Flaws }
 import ./conflicts { Score }
 import ./cuts { Gap, Span }
 import ./direction { marked }
-import ./edits { Edit, EntrantId, Entry, head }
+import ./edits { Edit, EntrantId, Entry, TabletId, head }
+import ./journal { Record }
 import ./ranking { Ranking }
 import ./script { Roster }
-import ./tablet { Refusal, WithdrawalRefusal }
+import ./tablet { SealRefusal, WithdrawalRefusal }
+import ./venue { Outcome }
+
+pub fn section(take heading: Text, body: [Text]) -> List<Text> {
+  [heading] + body.map(line => "  {line}")
+}
 
 pub fn vector_text(roster: Roster, vector: [Size]) -> Text {
   List.filled_by(vector.size, id => "{roster.judges[id]}={vector[id]}").join(" ")
@@ -50,27 +56,69 @@ fn gap_text(roster: Roster, gap: Gap) -> Text {
   }
 }
 
-pub fn refusal_text(roster: Roster, refusal: Refusal) -> Text {
-  match refusal {
+pub fn down_text(roster: Roster, on: TabletId) -> Text { "{roster.judges[on]} is down" }
+
+pub fn outcome_text(roster: Roster, on: TabletId, outcome: Outcome) -> Text {
+  tablet = roster.judges[on]
+  match outcome {
+    :confirmed(:edited(change)) => edit_text(roster, change)
+    :confirmed(:sealed(seal)) => "{tablet} seals {seal.name} at {vector_text(roster, seal.cut)}"
+    :crashed(record) => "{tablet} crashes before confirming {record_name(record)}"
+    :down => down_text(roster, on)
+  }
+}
+
+fn record_name(record: Record) -> Text {
+  match record {
+    :edited(:entry(_)) => "the score"
+    :edited(:signature(_)) => "the signature"
+    :edited(:withdrawal(_)) => "the withdrawal"
+    :sealed(seal) => seal.name
+  }
+}
+
+pub fn sign_refusal_text(roster: Roster, on: TabletId, flaws: Flaws) -> Text {
+  "{roster.judges[on]} refuses to sign: {flaws_text(roster, flaws)}"
+}
+
+pub fn withdrawal_refusal_text(
+  roster: Roster,
+  on: TabletId,
+  entrant: EntrantId,
+  refusal: WithdrawalRefusal,
+) -> Text {
+  reason = match refusal {
+    :not_head => "only {roster.judges[head]}, the head judge, can withdraw an entrant"
+    :already_withdrawn(held) => "already withdrawn by {edit_name(roster, :withdrawal(held))}"
+  }
+
+  "{roster.judges[on]} refuses to withdraw {roster.entrants[entrant]}: {reason}"
+}
+
+pub fn seal_refusal_lines(
+  roster: Roster,
+  on: TabletId,
+  name: Str,
+  refusal: SealRefusal,
+) -> List<Text> {
+  reason = match refusal {
     :not_head => "only {roster.judges[head]}, the head judge, can seal"
     :name_taken(cut) => "it's already sealed at {vector_text(roster, cut)}"
     :incomplete(gaps) => gaps.map(gap => gap_text(roster, gap)).join("; ")
     :unsigned(_) => "not every card is signed"
   }
-}
 
-pub fn withdrawal_refusal_text(roster: Roster, refusal: WithdrawalRefusal) -> Text {
-  match refusal {
-    :not_head => "only {roster.judges[head]}, the head judge, can withdraw an entrant"
-    :already_withdrawn(held) => "already withdrawn by {edit_name(roster, :withdrawal(held))}"
-  }
+  section(
+    "{roster.judges[on]} refuses to seal {name}: {reason}",
+    if refusal is :unsigned(unsigned) { card_lines(roster, unsigned) } else { [] },
+  )
 }
 
 fn entrants_text(roster: Roster, entrants: [EntrantId]) -> Text {
   entrants.map(entrant => roster.entrants[entrant]).join(", ")
 }
 
-pub fn flaws_text(roster: Roster, flaws: Flaws) -> Text {
+fn flaws_text(roster: Roster, flaws: Flaws) -> Text {
   var parts = List<Text>()
   if not flaws.blanks.is_empty() {
     parts.push("no score for {entrants_text(roster, flaws.blanks)}")

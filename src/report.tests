@@ -25,7 +25,8 @@ test "a refusal words each of its gaps, however many" (picks: List<(Three, u8, T
     }
   }
 
-  expect refusal_text(roster, :incomplete(gaps)) == phrases.join("; ")
+  expect seal_refusal_lines(roster, head, "final", :incomplete(gaps))
+    == ["hana refuses to seal final: {phrases.join("; ")}"]
 }
 
 test "conflicts are listed for every judge and entrant, in the table's order" {

@@ -35,7 +35,11 @@ pub spec fn sends_only(effects: Effects, records: [Record]) -> Bool {
   }
 }
 
-pub type Refusal = not_head | name_taken(cut: Vector) | incomplete(List<Gap>) | unsigned(List<Card>)
+pub type SealRefusal =
+  | not_head
+  | name_taken(cut: Vector)
+  | incomplete(List<Gap>)
+  | unsigned(List<Card>)
 
 pub type WithdrawalRefusal = not_head | already_withdrawn(Withdrawal)
 
@@ -172,13 +176,13 @@ pub fn Tablet.seal(edit self, name: Str, cut: [Size], certifies: Bool = false) -
       and sends_only(result, result.save)
   }
 
-  if @id != head { fail Refusal.not_head }
-  if @ledger.seal_named(name) is some(held) { fail Refusal.name_taken(held.cut) }
+  if @id != head { fail SealRefusal.not_head }
+  if @ledger.seal_named(name) is some(held) { fail SealRefusal.name_taken(held.cut) }
   gaps = cuts.gaps(@ledger.logs, cut)
-  if not gaps.is_empty() { fail Refusal.incomplete(gaps) }
+  if not gaps.is_empty() { fail SealRefusal.incomplete(gaps) }
   if certifies {
     unsigned = @ledger.cards_at(cut).filter(card => not card.is_signed())
-    if not unsigned.is_empty() { fail Refusal.unsigned(unsigned) }
+    if not unsigned.is_empty() { fail SealRefusal.unsigned(unsigned) }
   }
 
   @publish(:sealed(Seal { position: @ledger.seals.size, name, cut }))

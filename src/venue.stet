@@ -3,7 +3,7 @@ import ./cards { Flaws }
 import ./edits { EntrantId, TabletId, head }
 import ./journal { Record, can_replay, maker }
 import ./network { Conditions, Network }
-import ./tablet { Effects, Refusal, Tablet, WithdrawalRefusal, records_in, sends_only }
+import ./tablet { Effects, SealRefusal, Tablet, WithdrawalRefusal, records_in, sends_only }
 
 // One physical tablet. Only `journal` survives a crash.
 pub data Device {
@@ -13,14 +13,9 @@ pub data Device {
   crashes_after: Size? = none,
 }
 
-// What the judge at a tablet sees. After `crashed`, the record may or may not have been saved.
-pub type Outcome =
-  | confirmed(Record)
-  | refused(Refusal)
-  | flawed(Flaws)
-  | withdrawal_refused(EntrantId, WithdrawalRefusal)
-  | down
-  | crashed
+// What the judge at a tablet sees, unless the tablet refuses, which is a failure. After `crashed`,
+// the record may or may not have been saved.
+pub type Outcome = confirmed(Record) | crashed(Record) | down
 
 pub type Venue {
   pub readonly network: Network,
@@ -118,57 +113,51 @@ pub fn Venue.enter_score(
   @confirm(running, effects)
 }
 
-pub fn Venue.sign(edit self, id: TabletId) -> Outcome {
+pub fn Venue.sign(edit self, id: TabletId) -> Outcome fails Flaws {
   // A signature is confirmed only once it's saved, and it's saved once.
-  claim if result is :confirmed(record) {
+  claim if succeeds and result is :confirmed(record) {
     @devices[id].journal == (old @devices)[id].journal + [record]
       and record is :edited(:signature(made))
       and made.author == id
   }
 
   // A running tablet's refusal is passed on as it is, and changes nothing.
-  claim every Tablet.sign failed flaws { result is :flawed(given) and given == flaws }
-  claim if result is :flawed(_) { Tablet.sign failed _ and identical(self, old self) }
-  claim (result is :down) == ((old @devices)[id].tablet is none)
-  claim if result is :crashed { (old @devices)[id].crashes_after is not none }
-  claim result is not :refused(_) and result is not :withdrawal_refused(..)
+  claim every Tablet.sign failed flaws { fails given and given == flaws }
+  claim if fails { Tablet.sign failed _ and identical(self, old self) }
+  claim (succeeds and result is :down) == ((old @devices)[id].tablet is none)
+  claim if succeeds and result is :crashed(_) { (old @devices)[id].crashes_after is not none }
 
   var running = @devices[id].tablet.take() else return :down
   effects = running.sign() catch flaws {
     @devices[id].tablet = running
-    return :flawed(flaws)
+    fail flaws
   }
 
   @confirm(running, effects)
 }
 
-pub fn Venue.withdraw(edit self, id: TabletId, entrant: EntrantId) -> Outcome {
+pub fn Venue.withdraw(edit self, id: TabletId, entrant: EntrantId) -> Outcome
+    fails WithdrawalRefusal {
   // A withdrawal is confirmed only once it's saved, and it's saved once.
-  claim if result is :confirmed(record) {
+  claim if succeeds and result is :confirmed(record) {
     @devices[id].journal == (old @devices)[id].journal + [record]
       and record is :edited(:withdrawal(made))
       and made.entrant == entrant
   }
 
   // On any tablet but the head judge's, it does nothing.
-  claim if id != head {
-    result is :down | :withdrawal_refused(..) and identical(self, old self)
-  }
+  claim if id != head { (fails or result is :down) and identical(self, old self) }
 
   // A running tablet's refusal is passed on as it is, and changes nothing.
-  claim every Tablet.withdraw failed why { result == :withdrawal_refused(entrant, why) }
-  claim if result is :withdrawal_refused(..) {
-    Tablet.withdraw failed _ and identical(self, old self)
-  }
-
-  claim (result is :down) == ((old @devices)[id].tablet is none)
-  claim if result is :crashed { (old @devices)[id].crashes_after is not none }
-  claim result is not :refused(_) and result is not :flawed(_)
+  claim every Tablet.withdraw failed why { fails given and given == why }
+  claim if fails { Tablet.withdraw failed _ and identical(self, old self) }
+  claim (succeeds and result is :down) == ((old @devices)[id].tablet is none)
+  claim if succeeds and result is :crashed(_) { (old @devices)[id].crashes_after is not none }
 
   var running = @devices[id].tablet.take() else return :down
   effects = running.withdraw(entrant) catch refusal {
     @devices[id].tablet = running
-    return :withdrawal_refused(entrant, refusal)
+    fail refusal
   }
 
   @confirm(running, effects)
@@ -180,8 +169,8 @@ pub fn Venue.seal(
   name: Str,
   cut: [Size],
   certifies: Bool = false,
-) -> Outcome {
-  claim if result is :confirmed(record) {
+) -> Outcome fails SealRefusal {
+  claim if succeeds and result is :confirmed(record) {
     @devices[id].journal == (old @devices)[id].journal + [record]
       and record is :sealed(made)
       and made.name == name
@@ -194,16 +183,15 @@ pub fn Venue.seal(
   }
 
   // A running tablet's refusal is passed on as it is, and changes nothing.
-  claim every Tablet.seal failed why { result is :refused(given) and given == why }
-  claim if result is :refused(_) { Tablet.seal failed _ and identical(self, old self) }
-  claim (result is :down) == ((old @devices)[id].tablet is none)
-  claim if result is :crashed { (old @devices)[id].crashes_after is not none }
-  claim result is not :flawed(_) and result is not :withdrawal_refused(..)
+  claim every Tablet.seal failed why { fails given and given == why }
+  claim if fails { Tablet.seal failed _ and identical(self, old self) }
+  claim (succeeds and result is :down) == ((old @devices)[id].tablet is none)
+  claim if succeeds and result is :crashed(_) { (old @devices)[id].crashes_after is not none }
 
   var running = @devices[id].tablet.take() else return :down
   effects = running.seal(name, cut, certifies) catch refusal {
     @devices[id].tablet = running
-    return :refused(refusal)
+    fail refusal
   }
 
   @confirm(running, effects)
@@ -214,7 +202,7 @@ fn Venue.confirm(edit self, take running: Tablet, take effects: Effects) -> Outc
 
   (id, record) = (running.id, effects.save[0])
   @carry_out(running, effects)
-  if @is_up(id) { :confirmed(record) } else { :crashed }
+  if @is_up(id) { :confirmed(record) } else { :crashed(record) }
 }
 
 // A tablet is ahead of its journal until its step is saved. So it's taken from its device for the

@@ -29,7 +29,7 @@ test "an edit that's cut short by a crash spreads only if it was saved" {
   written = each(0, 1)
   var venue = Venue.new(2, 1, 1)
   venue.crash_in_next_save(1, written)
-  expect venue.enter_score(1, 1, 0, 5) == :crashed
+  expect venue.enter_score(1, 1, 0, 5) is :crashed(_)
   for _ in 0..5 { venue.tick() }
   expect venue.vector_at(0) == [0, 0]
 
@@ -73,7 +73,7 @@ test "a signature that's cut short by a crash spreads only if it was saved" {
   var venue = Venue.new(2, 1, 1)
   _ = venue.enter_score(1, 1, 0, 5)
   venue.crash_in_next_save(1, written)
-  expect venue.sign(1) == :crashed
+  expect venue.sign(1) is :crashed(_)
   expect venue.sign(1) == :down
 
   venue.restart(1)
@@ -83,6 +83,6 @@ test "a signature that's cut short by a crash spreads only if it was saved" {
 test "a refusal to sign saves nothing, so a crash waits for the next save" {
   var venue = Venue.new(2, 1, 1)
   venue.crash_in_next_save(1, 0)
-  expect venue.sign(1) == :flawed(Flaws { blanks: [0] })
-  expect venue.enter_score(1, 1, 0, 5) == :crashed
+  expect venue.sign(1) fails flaws and flaws == Flaws { blanks: [0] }
+  expect venue.enter_score(1, 1, 0, 5) is :crashed(_)
 }
