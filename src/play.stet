@@ -1,7 +1,8 @@
-// Carries out a script's steps, and says what came of each.
-import ./edits { TabletId, head }
+// Carries out a script's steps, and chooses what to tell of each. All the wording is in
+// report.stet.
+import ./edits { TabletId, Vector, head }
 import ./ledger { Ledger }
-import ./report { section }
+import ./report { View, section }
 import ./script { Roster, Step }
 import ./venue { Outcome, Venue, comes_after }
 
@@ -21,6 +22,9 @@ pub fn Contest.ledger_of(self, on: TabletId) -> read Ledger {
 // Returns the lines to print.
 pub fn Contest.perform(edit self, step: Step) -> List<Text> {
   match step {
+    // These steps read the tablet's ledger. For an edit, it's the venue that finds the tablet down.
+    :seal(on, ..) | :certify(on, ..) | :show(on, _) | :cards(on, _) | :log(on)
+      if not @venue.is_up(on) => return [report.down_text(@roster, on)]
     :score(on, judge, entrant, points) => {
       outcome = @venue.enter_score(on, judge, entrant, points)
       return [report.outcome_text(@roster, on, outcome)]
@@ -39,26 +43,18 @@ pub fn Contest.perform(edit self, step: Step) -> List<Text> {
 
       return [report.outcome_text(@roster, on, outcome)]
     }
-    :seal(on, name, cut) | :certify(on, name, cut) => {
-      running = @venue.devices[on].tablet else return [report.down_text(@roster, on)]
-      return @seal(on, name, cut else running.ledger.vector(), certifies: step is :certify(..))
-    }
-    :show(on, name) => {
-      running = @venue.devices[on].tablet else return [report.down_text(@roster, on)]
-      return @show(@roster.judges[on], running.ledger, name)
-    }
-    :cards(on, name) => {
-      running = @venue.devices[on].tablet else return [report.down_text(@roster, on)]
-      return @cards(@roster.judges[on], running.ledger, name)
-    }
+    :seal(on, name, cut) => return @seal(on, name, cut, certifies: false)
+    :certify(on, name, cut) => return @seal(on, name, cut, certifies: true)
+    :show(on, name) => return @view_lines(:ranking, on, @ledger_of(on), name)
+    :cards(on, name) => return @view_lines(:cards, on, @ledger_of(on), name)
     :log(on) => {
-      running = @venue.devices[on].tablet else return [report.down_text(@roster, on)]
-      return @log(@roster.judges[on], running.ledger)
+      held = @ledger_of(on)
+      changes = held.edits_beyond(List.filled(held.logs.size, Size(0)))
+      return report.log_lines(@roster, on, changes, held.seals)
     }
     :restart(on) => {
       @venue.restart(on)
-      records = @venue.devices[on].journal.size.with_noun("record", "records")
-      return ["{@roster.judges[on]} restarts from {records}"]
+      return [report.restart_text(@roster, on, @venue.devices[on].journal.size)]
     }
     :wait(ticks) => {
       were_up = @venue.running()
@@ -67,9 +63,9 @@ pub fn Contest.perform(edit self, step: Step) -> List<Text> {
     }
     :sync(max_ticks) => {
       were_up = @venue.running()
-      verdict = if @venue.sync(max_ticks) { "in sync" } else { "still not in sync" }
+      is_in_sync = @venue.sync(max_ticks)
       return @crashes_among(were_up)
-        + section("{verdict} at tick {@venue.network.now}", @left_out_lines())
+        + section(report.sync_text(is_in_sync, @venue.network.now), @unreachable_lines())
     }
     :network(conditions) => @venue.set_conditions(conditions)
     :split(tablets) => @venue.split(tablets)
@@ -82,27 +78,28 @@ pub fn Contest.perform(edit self, step: Step) -> List<Text> {
 }
 
 fn Contest.crashes_among(self, were_up: [TabletId]) -> List<Text> {
-  were_up.filter(id => not @venue.is_up(id)).map(id => "{@roster.judges[id]} crashes while saving")
+  were_up.filter(id => not @venue.is_up(id)).map(id => report.crash_text(@roster, id))
 }
 
 // Being in sync says nothing of a tablet that's down, or out of contact with the head judge's.
-fn Contest.left_out_lines(self) -> List<Text> {
+fn Contest.unreachable_lines(self) -> List<Text> {
   var lines = List<Text>()
-  for on, tablet in @roster.judges {
+  for on in 0..@roster.judges.size {
     if not @venue.is_up(on) {
       lines.push(report.down_text(@roster, on))
     } else if not @venue.network.connects(on, head) {
-      lines.push("{tablet} is out of contact with {@roster.judges[head]}")
+      lines.push(report.out_of_contact_text(@roster, on))
     }
   }
 
   lines
 }
 
-fn Contest.seal(edit self, on: TabletId, name: Str, cut: [Size], certifies: Bool) -> List<Text> {
+fn Contest.seal(edit self, on: TabletId, name: Str, given: Vector?, certifies: Bool) -> List<Text> {
   // Only a confirmed `certify` says what's left out, and it always does.
-  claim (report.uncounted_lines called) == (certifies and Venue.seal returned :confirmed(_))
+  claim (report.left_out_lines called) == (certifies and Venue.seal returned :confirmed(_))
 
+  cut = given else @ledger_of(on).vector()
   outcome = @venue.seal(on, name, cut, certifies) catch refusal {
     return report.seal_refusal_lines(@roster, on, name, refusal)
   }
@@ -112,21 +109,28 @@ fn Contest.seal(edit self, on: TabletId, name: Str, cut: [Size], certifies: Bool
 
 fn Contest.lines_under_seal(self, on: TabletId, certifies: Bool, outcome: Outcome) -> List<Text> {
   // What's put into words is just what the new seal's own cut leaves out.
-  claim before report.uncounted_lines(_, named) {
+  claim before report.left_out_lines(_, named) {
     outcome is :confirmed(:sealed(made)) and named == @ledger_of(on).left_out_of(made.cut)
   }
 
   if certifies and outcome is :confirmed(:sealed(made)) {
-    return report.uncounted_lines(@roster, @ledger_of(on).left_out_of(made.cut))
+    return report.left_out_lines(@roster, @ledger_of(on).left_out_of(made.cut))
   }
 
   []
 }
 
-fn Contest.show(self, tablet: Str, held: Ledger, name: Text?) -> List<Text> {
-  // The ranking and the cut that are put into words are those of the seal that was asked for.
+// Looks at the cut of the seal with this name, or with no name, at all that the tablet holds.
+fn Contest.view_lines(self, view: View, on: TabletId, held: Ledger, name: Text?) -> List<Text> {
+  // The ranking, cards and cut that are put into words are those of the seal that was asked for.
   claim before report.ranking_lines(_, shown) {
     if name is some(wanted) { held.sealed_ranking(wanted) == shown }
+  }
+
+  claim before report.card_lines(_, shown) {
+    if name is some(wanted) {
+      held.seal_named(wanted) is some(seal) and held.cards_at(seal.cut) == shown
+    }
   }
 
   claim before report.vector_text(_, cut) {
@@ -135,45 +139,16 @@ fn Contest.show(self, tablet: Str, held: Ledger, name: Text?) -> List<Text> {
     }
   }
 
-  wanted = name else return section(
-    "standings on {tablet}, not sealed, at {report.vector_text(@roster, held.vector())}",
-    report.ranking_lines(@roster, held.ranking_at(held.vector())),
-  )
-  (some(seal), some(sealed)) = (held.seal_named(wanted), held.sealed_ranking(wanted))
-    else return [no_seal_text(tablet, wanted)]
-  section(
-    "{wanted} on {tablet}, sealed at {report.vector_text(@roster, seal.cut)}",
-    report.ranking_lines(@roster, sealed),
-  )
-}
-
-fn Contest.cards(self, tablet: Str, held: Ledger, name: Text?) -> List<Text> {
-  // The cards that are put into words are those at the cut of the seal that was asked for.
-  claim before report.card_lines(_, shown) {
-    if name is some(wanted) {
-      held.seal_named(wanted) is some(seal) and held.cards_at(seal.cut) == shown
-    }
+  cut = match name {
+    none => held.vector()
+    some(wanted) =>
+      held.seal_named(wanted)?.cut else return [report.no_seal_text(@roster, on, wanted)]
   }
 
-  wanted = name else return section(
-    "cards on {tablet}, not sealed, at {report.vector_text(@roster, held.vector())}",
-    report.card_lines(@roster, held.cards_at(held.vector())),
-  )
-  seal = held.seal_named(wanted) else return [no_seal_text(tablet, wanted)]
-  section(
-    "cards for {wanted} on {tablet}, sealed at {report.vector_text(@roster, seal.cut)}",
-    report.card_lines(@roster, held.cards_at(seal.cut)),
-  )
-}
+  body = match view {
+    :ranking => report.ranking_lines(@roster, held.ranking_at(cut))
+    :cards => report.card_lines(@roster, held.cards_at(cut))
+  }
 
-fn no_seal_text(tablet: Str, name: Str) -> Text { "{tablet} holds no seal named {name}" }
-
-fn Contest.log(self, tablet: Str, held: Ledger) -> List<Text> {
-  changes = held.edits_beyond(List.filled(held.logs.size, Size(0)))
-  section(
-    "{tablet} holds {changes.size.with_noun("edit", "edits")} "
-      + "and {held.seals.size.with_noun("seal", "seals")}",
-    changes.map(change => report.edit_text(@roster, change))
-      + held.seals.map(seal => "{seal.name} at {report.vector_text(@roster, seal.cut)}"),
-  )
+  section(report.view_heading(@roster, view, on, name, cut), body)
 }

@@ -1,5 +1,5 @@
-// Puts edits, refusals, cards and rankings into words. Edits are numbered from 1, so bo#2 is bo's
-// second.
+// Has the wording of every line that a step prints, and play.stet chooses which lines those are.
+// Edits are numbered from 1, so bo#2 is bo's second.
 import unicode
 import ./cards { Card, Flaws }
 import ./conflicts { Score }
@@ -7,10 +7,14 @@ import ./cuts { Gap, Span }
 import ./direction { marked }
 import ./edits { Edit, EntrantId, Entry, TabletId, head }
 import ./journal { Record }
+import ./ledger { Seal }
 import ./ranking { Ranking }
 import ./script { Roster }
 import ./tablet { SealRefusal, WithdrawalRefusal }
 import ./venue { Outcome }
+
+// What `show` and `cards` each print of a cut.
+pub type View = ranking | cards
 
 pub fn section(take heading: Text, body: [Text]) -> List<Text> {
   [heading] + body.map(line => "  {line}")
@@ -28,7 +32,7 @@ fn score_name(roster: Roster, change: Entry) -> Text {
   "{roster.judges[change.judge]}'s score for {roster.entrants[change.entrant]}"
 }
 
-pub fn edit_text(roster: Roster, change: Edit) -> Text {
+fn edit_text(roster: Roster, change: Edit) -> Text {
   action = match change {
     :entry(entry) => "sets {score_name(roster, entry)} to {entry.points}"
     :signature(signature) => "signs {roster.judges[signature.author]}'s card"
@@ -38,25 +42,36 @@ pub fn edit_text(roster: Roster, change: Edit) -> Text {
   "{edit_name(roster, change)} {action}, having seen {vector_text(roster, change.seen())}"
 }
 
-pub fn uncounted_lines(roster: Roster, left_out: [Edit]) -> List<Text> {
+pub fn left_out_lines(roster: Roster, left_out: [Edit]) -> List<Text> {
   left_out.map(change => "left out: {edit_text(roster, change)}")
 }
 
-fn span_text(roster: Roster, span: Span) -> Text {
-  author = roster.judges[span.author]
-  first = "{author}#{span.start + 1}"
-  if span.end == span.start + 1 { first } else { "{first} to {author}#{span.end}" }
-}
-
-fn gap_text(roster: Roster, gap: Gap) -> Text {
-  match gap {
-    :absent(span) => "it lacks {span_text(roster, span)}"
-    :outside(dependent, span) =>
-      "{edit_name(roster, dependent)} depends on {span_text(roster, span)}, outside the cut"
-  }
+pub fn log_lines(roster: Roster, on: TabletId, changes: [Edit], seals: [Seal]) -> List<Text> {
+  section(
+    "{roster.judges[on]} holds {changes.size.with_noun("edit", "edits")} "
+      + "and {seals.size.with_noun("seal", "seals")}",
+    changes.map(change => edit_text(roster, change))
+      + seals.map(seal => "{seal.name} at {vector_text(roster, seal.cut)}"),
+  )
 }
 
 pub fn down_text(roster: Roster, on: TabletId) -> Text { "{roster.judges[on]} is down" }
+
+pub fn crash_text(roster: Roster, on: TabletId) -> Text {
+  "{roster.judges[on]} crashes while saving"
+}
+
+pub fn restart_text(roster: Roster, on: TabletId, record_count: Size) -> Text {
+  "{roster.judges[on]} restarts from {record_count.with_noun("record", "records")}"
+}
+
+pub fn sync_text(is_in_sync: Bool, tick: Size) -> Text {
+  "{if is_in_sync { "in sync" } else { "still not in sync" }} at tick {tick}"
+}
+
+pub fn out_of_contact_text(roster: Roster, on: TabletId) -> Text {
+  "{roster.judges[on]} is out of contact with {roster.judges[head]}"
+}
 
 pub fn outcome_text(roster: Roster, on: TabletId, outcome: Outcome) -> Text {
   tablet = roster.judges[on]
@@ -114,6 +129,20 @@ pub fn seal_refusal_lines(
   )
 }
 
+fn span_text(roster: Roster, span: Span) -> Text {
+  author = roster.judges[span.author]
+  first = "{author}#{span.start + 1}"
+  if span.end == span.start + 1 { first } else { "{first} to {author}#{span.end}" }
+}
+
+fn gap_text(roster: Roster, gap: Gap) -> Text {
+  match gap {
+    :absent(span) => "it lacks {span_text(roster, span)}"
+    :outside(dependent, span) =>
+      "{edit_name(roster, dependent)} depends on {span_text(roster, span)}, outside the cut"
+  }
+}
+
 fn entrants_text(roster: Roster, entrants: [EntrantId]) -> Text {
   entrants.map(entrant => roster.entrants[entrant]).join(", ")
 }
@@ -129,6 +158,22 @@ fn flaws_text(roster: Roster, flaws: Flaws) -> Text {
   }
 
   parts.join("; ")
+}
+
+pub fn no_seal_text(roster: Roster, on: TabletId, name: Str) -> Text {
+  "{roster.judges[on]} holds no seal named {name}"
+}
+
+pub fn view_heading(roster: Roster, view: View, on: TabletId, seal: Text?, cut: [Size]) -> Text {
+  title = match (view, seal) {
+    (:ranking, none) => "standings"
+    (:ranking, some(name)) => name
+    (:cards, none) => "cards"
+    (:cards, some(name)) => "cards for {name}"
+  }
+
+  state = if seal is none { "not sealed," } else { "sealed" }
+  "{title} on {roster.judges[on]}, {state} at {vector_text(roster, cut)}"
 }
 
 fn signing_text(roster: Roster, card: Card) -> Text {
