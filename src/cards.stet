@@ -1,7 +1,9 @@
 // A judge's card is their scores for the entrants who aren't withdrawn, whoever entered them. This
 // says how a card stands in a given set of edits.
 import ./conflicts
-import ./edits { Edit, EntrantId, Entry, Signature, TabletId, Withdrawal, entries_in, withdrawn_in }
+import ./edits {
+  Counted, Edit, EntrantId, Entry, Signature, TabletId, Withdrawal, entries_in, withdrawn_in,
+}
 import ./ranking { edits_to }
 
 // What stops a card from being signed. The entrants are in the order that they were listed.
@@ -90,8 +92,7 @@ pub fn cards_in(counted: [Edit], judge_count: Size, entrant_count: Size) -> List
   claim every judge, card in result {
     card.judge == judge
       and card.signature == latest_signature(judge, counted)
-      and card.flaws
-        == flaws_of(judge, edits.only_entries(counted), entrant_count, edits.withdrawn_by(counted))
+      and card.flaws == flaws_of(judge, entries_in(counted), entrant_count, withdrawn_in(counted))
   }
 
   // Every edit to the card that its signature hadn't seen is uncovered, and no other.
@@ -106,8 +107,9 @@ pub fn cards_in(counted: [Edit], judge_count: Size, entrant_count: Size) -> List
     }
   }
 
-  entries = edits.only_entries(counted)
-  withdrawn = edits.withdrawn_by(counted)
+  var gathered = Counted {}
+  gathered.add(counted)
+  Counted { entries, withdrawn } = gathered
   List.filled_by(judge_count, judge => {
     signature = latest_signature(judge, counted)
     uncovered = entries.filter(
@@ -154,4 +156,5 @@ pub proof fn stays_signed(
   prove every entry in later.uncovered { earlier.uncovered.has(entry) }
   prove every entrant in later.flaws.blanks { earlier.flaws.blanks.has(entrant) }
   prove every entrant in later.flaws.conflicts { earlier.flaws.conflicts.has(entrant) }
+  prove later.flaws.blanks.first() is none and later.flaws.conflicts.first() is none
 }

@@ -43,12 +43,29 @@ pub fn Edit.seen(self) -> [Size] {
 // How many edits its author made before this one.
 pub fn Edit.position(self) -> Size { @seen()[@author()] }
 
-pub fn Edit.is_within(self, vector: [Size]) -> Bool {
-  @author() < vector.size and @position() < vector[@author()]
+// Whether `vector` stands for the edit that `author` made at this position.
+fn covers(vector: [Size], author: TabletId, position: Size) -> Bool {
+  author < vector.size and position < vector[author]
 }
 
-pub fn Entry.is_within(self, vector: [Size]) -> Bool {
-  @author < vector.size and @seen[@author] < vector[@author]
+pub fn Edit.is_within(self, vector: [Size]) -> Bool { covers(vector, @author(), @position()) }
+
+pub fn Entry.is_within(self, vector: [Size]) -> Bool { covers(vector, @author, @seen[@author]) }
+
+// What some edits bring to a ranking or a card: their entries, and the entrants that they withdraw.
+pub data Counted { entries: List<Entry> = [], withdrawn: List<EntrantId> = [] }
+
+pub fn Counted.add(edit self, changes: [Edit]) {
+  claim @entries == old @entries + entries_in(changes)
+  claim @withdrawn == old @withdrawn + withdrawn_in(changes)
+
+  for change in changes {
+    match change {
+      :entry(entry) => @entries.push(entry)
+      :withdrawal(withdrawal) => @withdrawn.push(withdrawal.entrant)
+      :signature(_) => {}
+    }
+  }
 }
 
 pub spec fn entries_in(changes: [Edit]) -> [Entry] {
@@ -57,17 +74,6 @@ pub spec fn entries_in(changes: [Edit]) -> [Entry] {
   last = changes.last() else return []
   earlier = entries_in(changes[..changes.size - 1])
   if last is :entry(entry) { earlier + [entry] } else { earlier }
-}
-
-pub fn only_entries(take changes: List<Edit>) -> List<Entry> {
-  claim result == entries_in(changes)
-
-  var entries = List<Entry>()
-  for change in take changes {
-    if take change is :entry(entry) { entries.push(entry) }
-  }
-
-  entries
 }
 
 pub spec fn withdrawn_in(changes: [Edit]) -> [EntrantId] {
@@ -80,15 +86,4 @@ pub spec fn withdrawn_in(changes: [Edit]) -> [EntrantId] {
   last = changes.last() else return []
   earlier = withdrawn_in(changes[..changes.size - 1])
   if last is :withdrawal(withdrawal) { earlier + [withdrawal.entrant] } else { earlier }
-}
-
-pub fn withdrawn_by(changes: [Edit]) -> List<EntrantId> {
-  claim result == withdrawn_in(changes)
-
-  var withdrawn = List<EntrantId>()
-  for change in changes {
-    if change is :withdrawal(withdrawal) { withdrawn.push(withdrawal.entrant) }
-  }
-
-  withdrawn
 }

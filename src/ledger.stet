@@ -5,7 +5,8 @@ import ./cards { Card, Flaws }
 import ./conflicts { stands }
 import ./cuts { included, is_sealable }
 import ./edits {
-  Edit, EntrantId, Entry, Signature, TabletId, Vector, Withdrawal, entries_in, head, withdrawn_in,
+  Counted, Edit, EntrantId, Entry, Signature, TabletId, Vector, Withdrawal, entries_in, head,
+  withdrawn_in,
 }
 import ./journal { Record, can_follow, can_replay, is_held, logs_in, seals_in }
 import ./ranking { Ranking }
@@ -139,37 +140,24 @@ pub fn Ledger.withdrawal_of(self, entrant: EntrantId) -> Withdrawal? {
   none
 }
 
-// The cut's entries, and the entrants that it withdraws. This reads the logs directly and just
-// once, since a second pass slows the audit by a tenth.
-fn Ledger.counted_at(self, cut: [Size]) -> (List<Entry>, List<EntrantId>) {
+// This reads the logs in place and just once, since a second pass slows the audit by a tenth.
+fn Ledger.counted_at(self, cut: [Size]) -> Counted {
   require cut.size == @logs.size
-  claim result.0 == entries_in(included(@logs, cut))
-  claim result.1 == withdrawn_in(included(@logs, cut))
+  claim result.entries == entries_in(included(@logs, cut))
+  claim result.withdrawn == withdrawn_in(included(@logs, cut))
 
-  var entries = List<Entry>(), withdrawn = List<EntrantId>()
+  var counted = Counted {}
   for author, log in @logs {
-    invariant entries == entries_in(included(@logs[..author], cut[..author]))
-    invariant withdrawn == withdrawn_in(included(@logs[..author], cut[..author]))
+    invariant counted.entries == entries_in(included(@logs[..author], cut[..author]))
+    invariant counted.withdrawn == withdrawn_in(included(@logs[..author], cut[..author]))
 
-    spec earlier_entries = entries
-    spec earlier_withdrawn = withdrawn
-    counted = log.first_items(cut[author])
-    for at, change in counted {
-      invariant entries == earlier_entries + entries_in(counted[..at])
-      invariant withdrawn == earlier_withdrawn + withdrawn_in(counted[..at])
-
-      match change {
-        :entry(entry) => entries.push(entry)
-        :withdrawal(withdrawal) => withdrawn.push(withdrawal.entrant)
-        :signature(_) => {}
-      }
-    }
-
-    proof entries_in_both(included(@logs[..author], cut[..author]), counted)
-    proof withdrawn_in_both(included(@logs[..author], cut[..author]), counted)
+    within = log.first_items(cut[author])
+    counted.add(within)
+    proof entries_in_both(included(@logs[..author], cut[..author]), within)
+    proof withdrawn_in_both(included(@logs[..author], cut[..author]), within)
   }
 
-  (entries, withdrawn)
+  counted
 }
 
 pub fn Ledger.ranking_at(self, cut: [Size]) -> Ranking {
@@ -186,7 +174,7 @@ pub fn Ledger.ranking_at(self, cut: [Size]) -> Ranking {
   }
 
   proof each_score_has_an_edit_that_stands(self, cut)
-  (entries, withdrawn) = @counted_at(cut)
+  Counted { entries, withdrawn } = @counted_at(cut)
   ranking.rank(entries, @logs.size, @entrant_count, withdrawn)
 }
 
@@ -205,7 +193,7 @@ pub fn Ledger.sealed_ranking(self, name: Str) -> Ranking? {
 
 // The flaws of one card, in all that the tablet holds.
 pub fn Ledger.flaws_of(self, judge: TabletId) -> Flaws {
-  (entries, withdrawn) = @counted_at(@vector())
+  Counted { entries, withdrawn } = @counted_at(@vector())
   cards.flaws_of(judge, entries, @entrant_count, withdrawn)
 }
 
@@ -215,6 +203,42 @@ pub fn Ledger.cards_at(self, cut: [Size]) -> List<Card> {
 
   cards.cards_in(cuts.edits_within(@logs, cut), @logs.size, @entrant_count)
 }
+
+// The edits that a tablet at `vector` lacks, in an order in which it can add them all.
+pub fn Ledger.edits_beyond(self, vector: [Size]) -> List<Edit> {
+  require vector.size == @logs.size
+  claim every change: Edit {
+    result.has(change) == (is_held(:edited(change), @logs, @seals) and not change.is_within(vector))
+  }
+
+  var lacked = List<Edit>()
+  for author, log in @logs {
+    if vector[author] < log.size { lacked.extend(log[vector[author]..]) }
+  }
+
+  // Whoever has seen an edit has also seen all that its author had, and so has a larger sum.
+  lacked.sort_by_int(change => change.seen().sum())
+  lacked
+}
+
+// The score edits and withdrawals that it holds outside the cut.
+pub fn Ledger.left_out_of(self, cut: [Size]) -> List<Edit> {
+  require cut.size == @logs.size
+  claim every change: Edit {
+    result.has(change)
+      == (is_held(:edited(change), @logs, @seals)
+        and not included(@logs, cut).has(change)
+        and change is :entry(_) | :withdrawal(_))
+  } by {
+    cut_fixes_what_counts(self, cut, change)
+  }
+
+  @edits_beyond(cut)
+    .filter(change => change is not :signature(_))
+    .sorted_by(change => (change.author(), change.position()))
+}
+
+// The rest of this file is proofs that callers rely on. Their lemmas are in proofs/ledger.stet.
 
 // What stops a judge from signing is just the blanks and conflicts in their column of the
 // standings.
@@ -328,13 +352,13 @@ pub proof fn withdrawal_changes_nobody_else(earlier: Ledger, later: Ledger, made
   )
 
   withdrawal_is_all_that_is_new(earlier, later, made)
-  (entries, withdrawn) = earlier.counted_at(earlier.vector())
+  Counted { entries, withdrawn } = earlier.counted_at(earlier.vector())
   ranking.one_more_withdrawn(
     entries,
     earlier.logs.size,
     earlier.entrant_count,
     withdrawn,
-    later.counted_at(later.vector()).1,
+    later.counted_at(later.vector()).withdrawn,
     made.entrant,
   )
 }
@@ -387,38 +411,4 @@ pub proof fn same_seal_same_ranking(a: Ledger, b: Ledger, seal: Seal) {
   claim a.sealed_ranking(seal.name) is some(sealed) and b.sealed_ranking(seal.name) == sealed
 
   same_edits_included(a.logs, b.logs, seal.cut)
-}
-
-// The edits that a tablet at `vector` lacks, in an order in which it can add them all.
-pub fn Ledger.edits_beyond(self, vector: [Size]) -> List<Edit> {
-  require vector.size == @logs.size
-  claim every change: Edit {
-    result.has(change) == (is_held(:edited(change), @logs, @seals) and not change.is_within(vector))
-  }
-
-  var lacked = List<Edit>()
-  for author, log in @logs {
-    if vector[author] < log.size { lacked.extend(log[vector[author]..]) }
-  }
-
-  // Whoever has seen an edit has also seen all that its author had, and so has a larger sum.
-  lacked.sort_by_int(change => change.seen().sum())
-  lacked
-}
-
-// The score edits and withdrawals that it holds outside the cut.
-pub fn Ledger.left_out_of(self, cut: [Size]) -> List<Edit> {
-  require cut.size == @logs.size
-  claim every change: Edit {
-    result.has(change)
-      == (is_held(:edited(change), @logs, @seals)
-        and not included(@logs, cut).has(change)
-        and change is :entry(_) | :withdrawal(_))
-  } by {
-    cut_fixes_what_counts(self, cut, change)
-  }
-
-  @edits_beyond(cut)
-    .filter(change => change is not :signature(_))
-    .sorted_by(change => (change.author(), change.position()))
 }
