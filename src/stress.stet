@@ -1,8 +1,12 @@
 // Makes up a contest that's full of faults, and plays it under audit. Each step is made as a line
 // of a script, so that `play` can repeat the run.
+//
+// What a seed prints depends on the order of every draw from `rng`, even one whose value goes
+// unused. Adding, moving or skipping a draw changes every seed's contest, and main.tests pins some.
 import random
 import ./audit { Audit, Breach }
 import ./edits { EntrantId, TabletId, head }
+import ./ledger { Ledger }
 import ./play { Contest }
 import ./report
 import ./script { Directory, Roster }
@@ -25,11 +29,23 @@ fn Run.new(take script: List<Text>, take contest: Contest) -> Run {
   Run { script, directory: Directory.new(contest.roster), contest }
 }
 
-// A run is split into this many rounds, each with its own name to seal.
-const round_count = 5
+// A run is split into rounds, each with its own name to seal. With signing there are fewer, since
+// it takes many steps to get every card signed.
+fn Shape.round_at(self, step_index: Size) -> Text {
+  round_count = if @has_signing { 2 } else { 5 }
+  "round{step_index * round_count / @steps + 1}"
+}
 
-// With signing there are fewer, since it takes many steps to get every card signed.
-const signing_round_count = 2
+type Phase = scoring | signing
+
+// Scores that kept coming would leave no card signed for long. So between a round's seal and its
+// certified result, the judges only finish their cards. Each tablet goes by its own seals.
+fn Shape.phase_of(self, round: Str, held: Ledger) -> Phase {
+  if not @has_signing or held.seal_named(round) is none { return :scoring }
+  if held.seal_named(certified_name(round)) is none { :signing } else { :scoring }
+}
+
+fn certified_name(round: Str) -> Text { "{round}-certified" }
 
 // The tablets never break a rule, so a test passes an `onlooker` who remembers another contest.
 pub fn run(shape: Shape, seed: Int, take onlooker: Audit = Audit.new()) -> Run {
@@ -50,27 +66,11 @@ pub fn run(shape: Shape, seed: Int, take onlooker: Audit = Audit.new()) -> Run {
     Contest.new(roster, seed),
   )
 
-  played.play_out(
-    shape.steps,
-    seed,
-    edit onlooker,
-    shape.is_quick,
-    shape.has_signing,
-  ) catch breach {
-    played.breach = breach
-  }
-
+  played.play_out(shape, seed, edit onlooker) catch breach { played.breach = breach }
   played
 }
 
-fn Run.play_out(
-  edit self,
-  steps: Size,
-  seed: Int,
-  edit onlooker: Audit,
-  is_quick: Bool = false,
-  has_signing: Bool = false,
-) {
+fn Run.play_out(edit self, shape: Shape, seed: Int, edit onlooker: Audit) {
   // A run passes only if every tablet passes a full audit after the closing sync.
   claim if succeeds { Audit.check_all_arrived returned _ }
   claim before Audit.check_all_arrived(_) {
@@ -82,21 +82,19 @@ fn Run.play_out(
   judges = copy @contest.roster.judges
   var rng = random.stream(seed, 1)  // The network has its own, so a replay needs only the lines.
   @perform("network loss={rng.below(60)} repeat={rng.below(40)} delay={rng.between(1, 10)}")
-  rounds = if has_signing { signing_round_count } else { round_count }
-  for index in 0..steps {
-    round = "round{index * rounds / steps + 1}"
-    (on, line) = choose_step(@contest, round, has_signing, edit rng)
+  for index in 0..shape.steps {
+    (on, line) = choose_step(@contest, shape, shape.round_at(index), edit rng)
     @perform(line)
     if not @contest.venue.is_up(on) { continue }
     held = @contest.ledger_of(on)
-    if is_quick { onlooker.glance(on, held) } else { onlooker.observe(on, held) }
+    if shape.is_quick { onlooker.glance(on, held) } else { onlooker.observe(on, held) }
   }
 
   // With contact restored, everything has to reach everyone, though messages are still lost.
   @perform("join {judges.join(" ")}")
   for judge in judges { @perform("restart {judge}") }
   @perform("sync")
-  if has_signing { @certify_final(edit rng) }
+  if shape.has_signing { @certify_final(edit rng) }
   for on in 0..judges.size { onlooker.observe(on, @contest.ledger_of(on)) }
   onlooker.check_all_arrived()
   for seal in copy @contest.ledger_of(head).seals { @perform("show {judges[head]} {seal.name}") }
@@ -130,37 +128,34 @@ fn Run.perform(edit self, line: Str) {
 // Returns a step, and the tablet to look at afterward.
 fn choose_step(
   contest: Contest,
+  shape: Shape,
   round: Str,
-  has_signing: Bool,
   edit rng: random.Rng,
 ) -> (TabletId, Text) {
   Roster { judges, entrants } = contest.roster
   on = rng.below(judges.size)
   tablet = judges[on]
+
+  // Most steps don't use these two, but drawing them any later would change what each seed prints.
   other = judges[rng.below(judges.size)]
   entrant = entrants[rng.below(entrants.size)]
   if not contest.venue.is_up(on) {
     return (on, if rng.chance(0.5) { "restart {tablet}" } else { "wait 1" })
   }
 
-  // Scores that kept coming would leave no card signed for long. So between a round's seal and its
-  // certified result, the judges only finish their cards.
-  held = contest.ledger_of(on)
-  is_signing = has_signing
-    and held.seal_named(round) is not none
-    and held.seal_named("{round}-certified") is none
-  match rng.below(100) {
-    0..=39 if is_signing => (on, choose_card_step(contest, on, edit rng))
-    40..=49 if is_signing =>
-      (head, "certify {judges[head]} {round}-certified {choose_cut(contest, on, edit rng)}")
-    0..=24 => (on, "score {tablet} {entrant} {rng.between(0, 10)}")
-    25..=39 => (on, "score {tablet} {entrant} {rng.between(0, 10)} for {other}")
-    40..=49 => (head, "seal {judges[head]} {round} {choose_cut(contest, on, edit rng)}")
-    50..=52 => (on, "split {tablet}")
-    53..=54 => (on, "split {tablet} {other}")
-    55..=69 => (on, "join {tablet}")
-    70..=71 => (on, "crash {tablet}")
-    72..=75 => (on, "crash {tablet} saving {rng.below(3)}")
+  // Half of the steps are the phase's own work, and the rest are faults and waits.
+  match (shape.phase_of(round, contest.ledger_of(on)), rng.below(100)) {
+    (:scoring, 0..=24) => (on, "score {tablet} {entrant} {rng.between(0, 10)}")
+    (:scoring, 25..=39) => (on, "score {tablet} {entrant} {rng.between(0, 10)} for {other}")
+    (:scoring, 40..=49) => (head, "seal {judges[head]} {round} {choose_cut(contest, on, edit rng)}")
+    (:signing, 0..=39) => (on, choose_card_step(contest, on, edit rng))
+    (:signing, 40..=49) =>
+      (head, "certify {judges[head]} {certified_name(round)} {choose_cut(contest, on, edit rng)}")
+    (_, 50..=52) => (on, "split {tablet}")
+    (_, 53..=54) => (on, "split {tablet} {other}")
+    (_, 55..=69) => (on, "join {tablet}")
+    (_, 70..=71) => (on, "crash {tablet}")
+    (_, 72..=75) => (on, "crash {tablet} saving {rng.below(3)}")
     else => (on, "wait {rng.between(1, 8)}")
   }
 }

@@ -1,5 +1,4 @@
 import ./edits { score_edit }
-import ./ledger { Ledger }
 import ./script { Script }
 
 type Few = Count where it <= 5
@@ -110,12 +109,13 @@ fn with_first_score_altered(played: Run, seed: Int) -> Contest {
 
 test "an old edit that's altered in a long run is noticed before a second step can put it back" {
   set_time_limit(120s)
-  honest = run(Shape { judges: 4, entrants: 5, steps: 3000 }, 1)
+  shape = Shape { judges: 4, entrants: 5, steps: 3000 }
+  honest = run(shape, 1)
   expect honest.breach is none and honest.contest.ledger_of(head).vector().sum() > 300
 
   var onlooker = onlooker_of(honest.contest)
   var altered = Run.new([], with_first_score_altered(honest, 1))
-  expect altered.play_out(2, 1, edit onlooker) fails :edit_differs
+  expect altered.play_out(Shape { ..shape, steps: 2 }, 1, edit onlooker) fails :edit_differs
   expect altered.script.size == 2  // The network's conditions, and one step.
 }
 
@@ -145,7 +145,8 @@ fn altered_run(alteration: Alteration, seed: Int) -> (Run, Audit, Breach) {
 
 test "any altered record is noticed after one step, however much the tablet holds" (seed: Int) {
   var (altered, onlooker, breach) = altered_run(each(Alteration.all), seed)
-  expect altered.play_out(20, seed, edit onlooker) fails found and found == breach
+  shape = Shape { judges: 3, entrants: 1, steps: 20 }
+  expect altered.play_out(shape, seed, edit onlooker) fails found and found == breach
 
   // A tablet that's down can't be audited, so only a crash can put that off.
   steps = altered.script[1..]
@@ -154,15 +155,15 @@ test "any altered record is noticed after one step, however much the tablet hold
 
 test "a run ends by noticing any altered record, with or without --quick" (seed: Int) {
   var (altered, onlooker, breach) = altered_run(each(Alteration.all), seed)
-  expect altered.play_out(0, seed, edit onlooker, is_quick: each(false, true)) fails found
-    and found == breach
+  shape = Shape { judges: 3, entrants: 1, steps: 0, is_quick: each(false, true) }
+  expect altered.play_out(shape, seed, edit onlooker) fails found and found == breach
 }
 
 test "a long run ends by noticing an old edit that's altered, with or without --quick" {
   set_time_limit(120s)
-  is_quick = each(false, true)
-  honest = run(Shape { judges: 4, entrants: 5, steps: 3000, is_quick }, 1)
+  shape = Shape { judges: 4, entrants: 5, steps: 3000, is_quick: each(false, true) }
+  honest = run(shape, 1)
   var onlooker = onlooker_of(honest.contest)
   var altered = Run.new([], with_first_score_altered(honest, 1))
-  expect altered.play_out(0, 1, edit onlooker, is_quick) fails :edit_differs
+  expect altered.play_out(Shape { ..shape, steps: 0 }, 1, edit onlooker) fails :edit_differs
 }
