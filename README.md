@@ -1,22 +1,61 @@
 # Judging tablets
 
-Simulated judging tablets that sync offline score edits by version vector, and seal rankings at a
-named cut that later edits can never change. They run over a network that loses, delays and repeats
-messages, and they crash and restart from what they've saved. Judges can sign their cards, so that
-the head judge can certify a result that each of them has seen. She can also withdraw an entrant.
-Saving is simulated too, so nothing is written to the real disk.
+This program simulates the tablets on which a competition's judges enter their scores. The tablets
+often lose contact, their messages are lost, delayed and repeated, and they crash and restart. The
+program shows how the head judge can still declare a result that's the same on every tablet, and that
+no later edit can change. Saving is simulated too, so nothing is written to the real disk.
 
-    stet build                                   # writes tmp/main
-    tmp/main play examples/final.txt             # follows a script
-    tmp/main random --runs 100                   # plays made-up contests, and audits them
-    tmp/main random --signing                    # adds signing and certifying
-    tmp/main random --quick --steps 100000       # plays a long one, with a lighter audit
-    tmp/main random --seed 7 --script | tmp/main play - --seed 7    # shows one of them in full
+## A first contest
 
-The same script and `--seed` always give the same output. The exit code is 1 if a random run's
-audit finds an edit or a seal that differs, is lost or never arrives. It's 2 if the arguments or the
-script can't be read. A refused seal, signature or withdrawal is ordinary output.
-These lines are from [examples/final.out](examples/final.out), where `bo#2` is bo's second edit:
+You say what happens in a script. This one is [examples/first.txt](examples/first.txt):
+
+    judges hana bo      # The first is the head judge.
+    entrants Ada Ben
+    score hana Ada 8
+    score hana Ben 7
+    score bo Ada 9
+    score bo Ben 6
+    sign hana           # Each judge signs their own scores.
+    sign bo
+    sync                # The tablets swap what they hold.
+    certify hana final
+    show hana final
+
+Build the program with `stet build`, which writes tmp/main. Then play the script:
+
+    tmp/main play examples/first.txt
+
+It prints:
+
+    hana#1 sets hana's score for Ada to 8, having seen hana=0 bo=0
+    hana#2 sets hana's score for Ben to 7, having seen hana=1 bo=0
+    bo#1 sets bo's score for Ada to 9, having seen hana=0 bo=0
+    bo#2 sets bo's score for Ben to 6, having seen hana=0 bo=1
+    hana#3 signs hana's card, having seen hana=2 bo=0
+    bo#3 signs bo's card, having seen hana=0 bo=2
+    in sync at tick 3
+    hana seals final at hana=3 bo=3
+    final on hana, sealed at hana=3 bo=3
+      place  entrant  total  hana  bo
+          1  Ada         17     8   9
+          2  Ben         13     7   6
+
+## Tablets, vectors and cuts
+
+- A **tablet** is one judge's device, and has that judge's name. It keeps its own copy of the scores,
+  so it works while it's out of contact. A score is one judge's points for one entrant, and any tablet
+  may enter or change it.
+- An **edit** is a score, a signature or a withdrawal that's entered on a tablet. Each tablet numbers
+  its own edits, so `bo#2` is the second that was made on bo's.
+- A **version vector**, such as `hana=3 bo=2`, has a count for each tablet. This one stands for hana's
+  first three edits and bo's first two. Each edit carries the vector of the edits that its tablet had
+  seen, and it *depends* on those.
+- A **cut** is a vector that's chosen to fix exactly which edits count in a result.
+- To **seal** is to give a cut a name for good, such as `final`. To **certify** is to seal, but only if
+  every judge has signed their scores in the cut.
+
+[examples/final.txt](examples/final.txt) is a rougher contest, with lost contact, a crash, two refused
+seals and a conflict. It prints [examples/final.out](examples/final.out), which has these lines:
 
     hana refuses to seal final: it lacks bo#1 to bo#2
     hana refuses to seal final: hana#3 depends on cy#1, outside the cut
@@ -31,7 +70,10 @@ These lines are from [examples/final.out](examples/final.out), where `bo#2` is b
 ## Scripts
 
 A script begins with `judges NAME...` and `entrants NAME...`. Each judge has a tablet of the same
-name, and the first is the head judge.
+name, and the first is the head judge. To read a script from standard input, use `play -`.
+
+The same script and `--seed` always give the same output. The exit code is 2 if the arguments or the
+script can't be read. A refused seal, signature or withdrawal is ordinary output.
 
 A comment is a line whose first word starts with `#`, or the rest of a line from a word that is `#`
 alone. Any other word that starts with `#`, such as `#12`, is a mistake, and nothing is played.
@@ -103,9 +145,10 @@ includes an edit that was replaced, gave the same points or is for a withdrawn e
 
 **Withdrawing.** Only the head judge's tablet withdraws an entrant, and only once. A withdrawal is an
 edit too, so it counts in a tablet's standings once it has arrived, and in a seal only if it's in
-that seal's cut. Where it counts, `show` places the others among themselves and ends with a line like
-`withdrawn: Ben, Cleo`. The entrant's scores are then on no card, so none is a blank or a conflict,
-or makes a judge sign again. They can still be entered, and they all stay in `log`.
+that seal's cut. At a cut without it, `show`, `cards` and `certify` still count the entrant, even on a
+tablet that holds it. Where it counts, `show` places the others among themselves and ends with a line
+like `withdrawn: Ben, Cleo`. The entrant's scores are then on no card, so none is a blank or a
+conflict, or makes a judge sign again. They can still be entered, and they all stay in `log`.
 
 **Right-to-left names.** In the lines that `show` prints under its first, a name that has a
 right-to-left character (Unicode's direction classes R, AL and AN) has an invisible left-to-right
@@ -113,11 +156,15 @@ mark (U+200E) on each side, so that the numbers stay under their headings. Scrip
 marks, so **don't copy such a name from a ranking into a script.** Other lines have no marks, so a
 name or a cut can be copied from those.
 
-src/tablet.stet is the node, which is built on ledger, journal, cuts, cards, ranking and conflicts.
-The simulation is in src/network.stet and src/venue.stet, and src/agreement.stet has the proofs that
-span tablets and crashes.
+## Random contests
 
-## The audit
+`random` makes up contests that are full of faults, and audits the tablets as it plays them. It exits
+with 1 if the audit finds an edit or a seal that differs, is lost or never arrives.
+
+    tmp/main random --runs 100                   # plays 100 contests
+    tmp/main random --signing                    # adds signing and certifying
+    tmp/main random --quick --steps 100000       # plays a long one, with a lighter audit
+    tmp/main random --seed 7 --script | tmp/main play - --seed 7    # shows one of them in full
 
 Each step of `random` picks a tablet. After the step, if that tablet is running, the audit compares
 all that it holds, however much that is, with what any tablet has shown before. A run ends by
@@ -138,6 +185,7 @@ the closing audit. Signatures are audited like other edits. `random` never withd
 
 - **`certify` can't know of a correction that hasn't arrived.** If a signed score has been changed on
   a tablet that the head judge's hasn't heard from since, she can certify the old one, for good.
+  Likewise, a seal with no counts silently leaves out a score that's still on its way.
 - A change of case, or a look-alike letter from another alphabet, makes another name. So `final`,
   `Final` and `final` with a Cyrillic `а` can each be sealed.
 - Tag characters (U+E0020 to U+E007F) are part of a name only in a run that follows a black flag
@@ -149,6 +197,10 @@ the closing audit. Signatures are audited like other edits. `random` never withd
 - A tablet asks again without waiting for a reply, so a very slow network carries many copies of a
   backlog, which takes much memory. Syncing 50,000 edits among ten tablets takes 0.2 GB at
   `delay=5`, and 3.7 GB at `delay=500`.
+- A very large panel takes much memory, even on the default network. With 100 judges, 5,000 scores
+  take about 1 GB, and with 200 judges, 5,200 take nearly 5 GB.
+- Sealing or showing often is slow in a large contest. With ten judges and 50,000 scores, a `seal` or
+  a `show` after each of 1,000 entrants takes about 35 s in all.
 
 ## What's proved
 
@@ -248,3 +300,17 @@ rules in NOTES.md.
   see a ranking that's wrong in the same way everywhere.
 
 The tests also compare runs that are full of faults with a slow model that doesn't use vectors.
+
+## Finding your way in the code
+
+- src/tablet.stet has the rules that each tablet follows. It's built on ledger, journal, edits, cuts,
+  cards, ranking and conflicts.
+- src/network.stet and src/venue.stet are the simulation, and src/agreement.stet has the proofs that
+  span tablets and crashes.
+- src/script.stet reads a script, with the help of lexer and names. src/play.stet carries out its
+  steps, and src/report.stet words what they print.
+- src/stress.stet makes up the random contests, and src/audit.stet watches them.
+- A module's tests are beside it. Those that span modules are named for their subject, such as
+  src/sealing.tests, and the scripts in test/ run the built program on large contests.
+
+To check a change, run `stet prove --thorough` and then `stet test --thorough --scripts`.

@@ -3,6 +3,8 @@
 import server/scenarios { CommandResult, run_command }
 import ./audit { Breach }
 
+const readme: [u8] = embed "../README.md"
+const first_example: [u8] = embed "../examples/first.txt"
 const example: [u8] = embed "../examples/final.txt"
 const example_output: [u8] = embed "../examples/final.out"
 
@@ -27,6 +29,21 @@ pub fn expect_mistake(lines: [Str], line_number: Int, message: Str) {
   with_tool(() => {
     expect run_command("play -", input: input)
       == CommandResult { exit_code: 2, stderr: "tablets: line {line_number}: {message}\n" }
+  })
+}
+
+// As README.md sets off a sample: indented, and between blank lines.
+fn as_sample(text: Str) -> Text {
+  "\n\n" + text.lines().map(line => "    {line}\n").join("") + "\n"
+}
+
+test "README.md shows the first example, and all that it prints" with scenarios {
+  with_tool(() => {
+    scenarios.write_file("first.txt", first_example)
+    played = run_command("play first.txt")
+    expect played.exit_code == 0 and played.stderr == ""
+    expect readme.contains(as_sample(first_example.utf8_lossy()))
+    expect readme.contains(as_sample(played.stdout))
   })
 }
 
