@@ -202,104 +202,79 @@ the closing audit. Signatures are audited like other edits. `random` never withd
 - Sealing or showing often is slow in a large contest. With ten judges and 50,000 scores, a `seal` or
   a `show` after each of 1,000 entrants takes about 35 s in all.
 
-## What's proved
+## What's proved, and what's only tested
 
-These hold for any number of tablets, after any series of scores, signatures, withdrawals, seals,
-splits, crashes and restarts, whichever messages are lost, delayed or repeated. The numbers are the
-rules in NOTES.md.
+The proofs hold for any number of tablets, after any steps, whichever messages are lost, delayed or
+repeated. They have four limits:
 
-- **A sealed ranking never changes (1).** Once a tablet holds it, it holds the same one whenever
-  it's running, whatever arrives and however often it crashes, even partway through a save.
-- **It's the same everywhere (1).** Any two tablets that hold a seal of one name, at any two times,
-  have the same cut and ranking for it. Nor do they ever hold different edits under one number.
-- **Sealing (2).** The head judge's tablet seals exactly when the name is new, it holds every edit
-  in the cut, and none of them depends on one outside it. No tablet holds a seal with anything
-  missing. A refusal gives a true reason and changes nothing. Its list of what's missing has every
-  absent edit, every edit outside the cut that a held one in it depends on, and no others.
-- **Ranking (3).** A sealed ranking counts the edits in its cut and no others. It names as withdrawn
-  just those whom the cut withdraws. It lists each other entrant once, best first, with a total
-  that's the sum of their winning scores. Ties share a place, and are in the order that the entrants
-  were listed.
-- **Conflicts (4).** A score in a ranking has a winner exactly when the cut has an edit to it. Of the
-  edits that nothing in the cut replaced, the first in the order above wins, and each other is kept
-  once as a loser. Tablets that hold a cut's edits agree on all this, even if it isn't sealed.
-- **Nothing confirmed is lost (5).** An edit or a seal is saved before it's confirmed or sent. A
-  running tablet holds exactly what it has saved, each edit and seal once, so a restart brings back
-  just what it held. Reading back what was saved never panics.
-- **Syncing can't get stuck (5).** A running tablet asks each of the others in turn, and they reply
-  with all that they hold and it lacked when it asked. If nothing has been added to it since then, it
-  takes at least one edit or seal from such a reply. A late or repeated reply may bring nothing new.
-- **In sync (6).** When a wait for `sync` ends in sync, every running tablet that's in contact with
-  the head judge's holds exactly the edits and seals that hers does, if hers is running. Which tablets
-  are in contact after `split` and `join`, and that `sync` names all the others, are only tested.
-- **Signing.** A tablet never signs while its judge's column of its standings has a blank or a
-  conflict. A refusal names each such entrant and nobody else in the standings, and changes nothing.
-  That nothing else stops it signing, such as a withdrawn entrant's blank, is only tested.
-- **Cards.** A card gives its judge's latest signature in the cut, and just those edits to the card
-  in the cut that the signature hadn't seen. Its blanks and conflicts are the ranking's. An edit to a
-  withdrawn entrant's score isn't an edit to the card.
-- **Certifying (8).** A tablet certifies exactly when it would seal and every card counts as signed.
-  If a judge has a signature in the cut, their certified scores have no blank and no conflict, and
-  are those that their own tablet showed at the latest one. A refusal for signatures comes only where
-  `seal` would go ahead, gives just the cards that don't count as signed, and changes nothing.
-  Which cards count as signed is otherwise only tested, here and in rule 10. So it's only tested that
-  `certify` refuses when a judge has never signed.
-- **What `certify` leaves out (9).** The edits that are put into words under a confirmed `certify`
-  are just the score edits and withdrawals that its tablet holds and its cut doesn't count. Their
-  order, that each comes once, and that they're printed for `certify` and not `seal`, are only tested.
-- **A seal's cards never change (1).** Any two tablets that hold a seal of one name, at any two
-  times, have the same cards for it.
-- **Signing changes no ranking (7).** Making or receiving a signature leaves a tablet's standings,
-  and its ranking at every cut, as they were.
-- **Only the head judge withdraws (10).** A tablet withdraws an entrant exactly when it's the head
-  judge's and hasn't withdrawn them already. A refusal gives the first of those two that fails, and
-  changes nothing. No tablet holds a withdrawal that hers hasn't saved.
-- **A withdrawal changes nobody else (10).** Making or receiving one removes that entrant's row from
-  a tablet's standings, and leaves the others' scores, totals and order as they were.
-- **A withdrawal unsigns no card (10).** A card that's signed in all that a tablet holds is still
-  signed, with the same signature, once the tablet has made or received a withdrawal.
-- When they're given a seal's name, `show` uses that seal's cut and ranking, and `cards` its cards.
-- The program exits with 1 exactly when a random run has reported a broken rule.
-- Without `--quick`, a random run never uses the lighter audit. With or without it, a run passes only
-  if the full audit passes for every tablet at the end. Reading the `--quick` option, giving the
-  audit each tablet's own records, and what it notices in them, are only tested.
+- They assume that a saved record is never torn or lost, and that a message is never forged or
+  altered. The simulation keeps those promises, and a real disk or network would have to.
+- They're about calls that return, so they don't rule out running out of memory or a panic, except
+  that reading back what was saved never panics. Unproved indexes and sums are checked at run time,
+  and so is a tablet's being able to add its own new record.
+- They end at the values that are put into words. All that's printed is only tested, down to each gap,
+  conflict, losing value, direction mark and space, and that a seal is printed the same everywhere.
+- They compare names byte for byte. How accents, invisible characters and flags count is only tested.
 
-## Where the proofs stop
+The numbers below are the rules in NOTES.md. Each entry is proved, up to any "Only tested".
 
-- They're about the simulation, in which a saved record is never torn or lost, and a message is
-  never forged or altered. A real disk or network would have to keep those promises.
-- They're about calls that return. Apart from reading back what was saved, they don't rule out a
-  panic, and they don't cover running out of memory. Indexes and sums that the compiler couldn't
-  prove safe are checked at run time. So is a tablet's being able to add its own new record.
-- They end at the values that are put into words, and don't cover the words.
-- To them, two names are the same only if they match byte for byte.
+- **1. A seal never changes.** A tablet keeps a seal through any crash, even partway through a save.
+  One name has the same cut, ranking and cards on every tablet at all times, and `show` and `cards`
+  use those. No two tablets ever hold different edits under one number.
+- **2. Sealing.** The head judge's tablet seals exactly when the name is new, it holds the cut's
+  edits, and none depends on one outside the cut. No tablet holds a seal with anything missing. A
+  refusal changes nothing and gives a true reason. What it calls missing is just the absent edits,
+  and those outside the cut that a held one in it depends on.
+- **3. Ranking.** A ranking counts just its cut's edits, and names just the entrants that they
+  withdraw. Each other entrant is listed once, best first, with the sum of their winning scores.
+  Ties share a place, in the listed order. *Only tested:* The withdrawn are in that order too.
+- **4. Conflicts.** A score has a winner exactly when the cut has an edit to it. The conflict rule
+  picks it from the edits that weren't replaced, and each of the others is kept once as a loser.
+  Tablets that hold a cut's edits agree on this, even if it isn't sealed.
+- **5. Nothing is lost.** An edit or a seal is saved before it's confirmed or sent. A running tablet
+  holds just what it has saved, each once, even after a restart. It asks the others in turn, and
+  they reply with all that they hold and it lacked. If it has gained nothing since it asked, it
+  takes something from the reply, though a late or repeated one may bring nothing. *Only tested:*
+  The simulation delivers those messages, one reply is enough, and so everything reaches everyone in
+  the end.
+- **6. In sync.** When `sync` ends in sync and the head judge's tablet is running, each running
+  tablet in contact with hers holds just what hers does. *Only tested:* `split` and `join` decide
+  contact, `sync` names all the other tablets, and tablets get in sync even while hers is down or
+  cut off.
+- **7. Signing.** Making or receiving a signature changes no standings or ranking. A tablet never
+  signs while its judge has a blank or a conflict in its standings. The refusal changes nothing, and
+  names each such entrant and nobody else in the standings. *Only tested:* Nothing else, such as a
+  withdrawn entrant's blank, stops a judge from signing.
+- **8. Certifying.** A card has its judge's latest signature in the cut, just the edits to the card
+  there that it hadn't seen, and the ranking's blanks and conflicts. It has no withdrawn entrant's
+  scores. A tablet certifies exactly when it would seal and every card counts as signed. A refusal
+  for signatures comes only where `seal` would go ahead, gives just the unsigned cards, and changes
+  nothing. If a judge has a signature in the cut, their certified scores have no blank or conflict,
+  and are those that their tablet showed at the latest one. *Only tested:* The right cards count as
+  signed, so `certify` refuses if a judge has never signed, and never for blanks or conflicts alone.
+  A card's edits, blanks and conflicts are in order.
+- **9. What's left out.** A confirmed `certify` puts into words just the score edits and withdrawals
+  that its tablet holds outside the cut. *Only tested:* They're in order, each comes once, and
+  they're printed for `certify` and not for `seal`.
+- **10. Withdrawing.** A tablet withdraws an entrant exactly when it's the head judge's and hasn't
+  done so already. A refusal gives the first of those that fails, and changes nothing. No tablet
+  holds a withdrawal that hers hasn't saved. Making or receiving one drops that entrant's row from
+  the standings, and leaves the others' scores, totals and order. A card that counted as signed in
+  all that the tablet holds still does, with the same signature. *Only tested:* The right cards
+  count as signed.
+- **11. Scripts.** *Only tested:* No word or step is lost. Scripts and options are read correctly,
+  each step goes to the right tablet, and `certify` asks it to certify and not just to seal.
+- **Random contests.** The exit code is 1 exactly when a run reports a broken rule. Only a quick run
+  uses the lighter audit, and no run passes unless every tablet passes the full audit at the end.
+  *Only tested:* `--quick` is read correctly and plays the same contests, and `--signing` has
+  results both certified and refused. The audit gets a tablet's own records after each step, and
+  notices each kind of planted breach in however old a record. It compares tablets with each other
+  and with their past, so it can't see a ranking that's wrong in the same way everywhere.
 
-## What's only tested
-
-- That everything reaches everyone in the end. The steps of syncing are proved, but not that the
-  simulation delivers their messages, that one reply is enough, or what being in sync means for
-  tablets that are cut off from the head judge's, or while hers is down.
-- All that's printed, including that every gap, conflict and losing value appears, and that a seal
-  and its cards are printed the same on every tablet after every step. Also which names get
-  left-to-right marks, and that those leave the padding as it is.
-- The order of a card's uncovered edits, blanks and conflicts, and of a ranking's withdrawn entrants.
-- That a card whose signature covers all its edits never has a blank or a conflict, so that
-  `certify` is never refused for those alone.
-- That `random --signing` has results both certified and refused, and that `sign`, `cards` and
-  `certify` take not much longer than `show` with ten judges, 1,000 entrants and 50,000 edits.
-- That a name is recognized however its accents are typed, and with invisible characters in it, and
-  that flags with different tags are different names. Also that a contest of 10,000 entrants is about
-  as quick however their names are typed.
-- That no word of a script is ignored unless it's in a comment (11), and that no step is lost to a
-  line ending (11).
-- Reading scripts and options, passing each step on to the right tablet, asking it to certify and not
-  just to seal, and how often the network loses, delays and repeats.
-- That `random` audits a tablet after each step, that `--quick` plays the same contests, and that the
-  audit notices each kind of breach, in however old a record. The tablets never break a rule, so
-  those tests plant one. The audit compares tablets with each other and with their past, so it can't
-  see a ranking that's wrong in the same way everywhere.
-
-The tests also compare runs that are full of faults with a slow model that doesn't use vectors.
+How often the network loses, delays and repeats is only tested, and so is speed: `sign`, `cards` and
+`certify` take not much longer than `show` with ten judges, 1,000 entrants and 50,000 edits, and
+10,000 entrants are about as quick however their names are typed. The tests also compare runs that
+are full of faults with a slow model that doesn't use vectors.
 
 ## Finding your way in the code
 
