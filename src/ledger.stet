@@ -149,6 +149,8 @@ fn Ledger.counted_at(self, cut: [Size]) -> Counted {
   var counted = Counted {}
   for author, log in @logs {
     invariant counted.entries == entries_in(included(@logs[..author], cut[..author]))
+
+    // The prover could infer this one, but it explains the second lemma below.
     invariant counted.withdrawn == withdrawn_in(included(@logs[..author], cut[..author]))
 
     within = log.first_items(cut[author])
