@@ -248,11 +248,11 @@ The numbers below are the rules in NOTES.md. Each entry is proved, up to any "On
 - **8. Certifying.** A card has its judge's latest signature in the cut, just the edits to the card
   there that it hadn't seen, and the ranking's blanks and conflicts. It has no withdrawn entrant's
   scores. A tablet certifies exactly when it would seal and every card counts as signed. A refusal
-  for signatures comes only where `seal` would go ahead, gives just the unsigned cards, and changes
-  nothing. If a judge has a signature in the cut, their certified scores have no blank or conflict,
-  and are those that their tablet showed at the latest one. *Only tested:* The right cards count as
-  signed, so `certify` refuses if a judge has never signed, and never for blanks or conflicts alone.
-  A card's edits, blanks and conflicts are in order.
+  for signatures comes only where `seal` would go ahead, gives just the cards that don't count, and
+  changes nothing. If a judge has a signature in the cut, their certified scores have no blank or
+  conflict, and are those that their tablet showed at the latest one. *Only tested:* The right cards
+  count as signed, so `certify` refuses if a judge has never signed, and never for blanks or
+  conflicts alone. A card's edits, blanks and conflicts are in order.
 - **9. What's left out.** A confirmed `certify` puts into words just the score edits and withdrawals
   that its tablet holds outside the cut. *Only tested:* They're in order, each comes once, and
   they're printed for `certify` and not for `seal`.
